@@ -1,0 +1,99 @@
+// How square and hexagonal cells lie beside each other.
+
+// A cell's column and row. x grows to the east, and y to the south.
+pub data Cell { x: Int, y: Int }
+
+Cell is Shown {
+  fn text(self) -> Text { "({@x}, {@y})" }
+}
+
+// Hexagons in rows have a point at the top, and the odd or even rows are pushed half a cell east.
+// Hexagons in columns have a flat top, and the odd or even columns are pushed half a cell south.
+pub type Layout = square | hex_odd_rows | hex_even_rows | hex_odd_columns | hex_even_columns
+
+pub table Direction | dx: Int | dy: Int {
+  north             | 0       | -1
+  north_east        | 1       | -1
+  east              | 1       | 0
+  south_east        | 1       | 1
+  south             | 0       | 1
+  south_west        | -1      | 1
+  west              | -1      | 0
+  north_west        | -1      | -1
+}
+
+// Whether a cell has a side that faces this way.
+pub table has_side(layout: Layout, direction: Direction) -> Bool {
+  :square                               | :north or :east or :south or :west => true
+  :square                               | _                                  => false
+  :hex_odd_rows or :hex_even_rows       | :north or :south                   => false
+  :hex_odd_columns or :hex_even_columns | :east or :west                     => false
+  _                                     | _                                  => true
+}
+
+// Returns the next cell in a direction. Where a hexagon has a corner and not a side, that's the
+// neighbor in the same column or row, so that four arrow keys are enough on every layout.
+pub fn next_cell(layout: Layout, cell: Cell, direction: Direction) -> Cell {
+  claim if has_side(layout, direction) { are_adjacent(layout, cell, result) }
+
+  var dx = direction.dx, dy = direction.dy
+  if dx != 0 and dy != 0 {
+    // Half of a slanting step is already made by the push of one row or column.
+    already_made = if is_pushed(layout, cell) { -1 } else { 1 }
+    match layout {
+      :square => {}
+      :hex_odd_rows | :hex_even_rows => if dx == already_made { dx = 0 }
+      :hex_odd_columns | :hex_even_columns => if dy == already_made { dy = 0 }
+    }
+  }
+
+  Cell { x: cell.x + dx, y: cell.y + dy }
+}
+
+fn is_pushed(layout: Layout, cell: Cell) -> Bool {
+  match layout {
+    :square => false
+    :hex_odd_rows => cell.y % 2 != 0
+    :hex_even_rows => cell.y % 2 == 0
+    :hex_odd_columns => cell.x % 2 != 0
+    :hex_even_columns => cell.x % 2 == 0
+  }
+}
+
+// Returns the number of steps between two cells, if nothing is in the way.
+pub fn distance(layout: Layout, a: Cell, b: Cell) -> Int {
+  (q, r) = offset_between(layout, a, b)
+  if layout is :square { q.abs() + r.abs() } else { max(max(q.abs(), r.abs()), (q + r).abs()) }
+}
+
+// Measures from a to b along two straight axes. For hexagons these are "axial coordinates".
+fn offset_between(layout: Layout, a: Cell, b: Cell) -> (Int, Int) {
+  dx = b.x - a.x
+  dy = b.y - a.y
+  match layout {
+    :square => (dx, dy)
+    :hex_odd_rows => (dx - (b.y.floor_div(2) - a.y.floor_div(2)), dy)
+    :hex_even_rows => (dx - ((b.y + 1).floor_div(2) - (a.y + 1).floor_div(2)), dy)
+    :hex_odd_columns => (dx, dy - (b.x.floor_div(2) - a.x.floor_div(2)))
+    :hex_even_columns => (dx, dy - ((b.x + 1).floor_div(2) - (a.x + 1).floor_div(2)))
+  }
+}
+
+// Whether two cells share a side. This is what claims mean by "adjacent", and it shares nothing
+// with the code above.
+pub spec fn are_adjacent(layout: Layout, a: Cell, b: Cell) -> Bool {
+  match layout {
+    :square => (a.x - b.x).abs() + (a.y - b.y).abs() == 1
+    :hex_odd_rows => hexagons_touch(a.x, a.y, b.x, b.y)
+    :hex_even_rows => hexagons_touch(a.x, a.y + 1, b.x, b.y + 1)
+    :hex_odd_columns => hexagons_touch(a.y, a.x, b.y, b.x)
+    :hex_even_columns => hexagons_touch(a.y, a.x + 1, b.y, b.x + 1)
+  }
+}
+
+// Hexagons lie in lines, with the odd lines pushed forward by half a cell. Two of them touch if
+// they're a whole cell apart in one line, or half a cell apart in neighboring lines.
+spec fn hexagons_touch(place_a: Int, line_a: Int, place_b: Int, line_b: Int) -> Bool {
+  half_cells = (2 * place_a + line_a.floor_mod(2) - 2 * place_b - line_b.floor_mod(2)).abs()
+  (line_a == line_b and half_cells == 2) or ((line_a - line_b).abs() == 1 and half_cells == 1)
+}
