@@ -1,0 +1,56 @@
+// The cells that a route may use, and what each costs to enter.
+import ./grid { Cell, Layout }
+
+// What a cell costs to enter, what a route costs, or a budget.
+pub type Cost = Int where it >= 0
+
+// A rectangle of cells. It never changes, and its copies share their memory.
+pub type Board {
+  pub readonly layout: Layout,
+  pub readonly width: Size,
+  pub readonly height: Size,
+  rows: Frozen<List<List<Cost?>>>,
+  // No cell costs less than this, which lets a search skip the ways that can't be afforded.
+  least_cost: Cost,
+}
+  claim every row in @rows {
+    every cell_cost in row {
+      if cell_cost is some(cost) { @least_cost <= cost }
+    }
+  }
+
+// Asks cost_of what each cell costs to enter. It returns none for one that's impassable.
+pub fn Board.new(layout: Layout, width: Size, height: Size, cost_of: fn(Cell) -> Cost?) -> Board {
+  rows = List.filled_by(height, y => List.filled_by(width, x => cost_of(Cell { x, y })))
+  Board { layout, width, height, least_cost: least_cost_in(rows), rows: Frozen.of(rows) }
+}
+
+fn least_cost_in(rows: [List<Cost?>]) -> Cost {
+  claim every row in rows {
+    every cell_cost in row {
+      if cell_cost is some(cost) { result <= cost }
+    }
+  }
+
+  var least: Cost = Int.max_value()
+  for row in rows {
+    for cell_cost in row {
+      if cell_cost is some(cost) { least = min(least, cost) }
+    }
+  }
+
+  least
+}
+
+pub fn Board.has(self, cell: Cell) -> Bool { 0 <= cell.x < @width and 0 <= cell.y < @height }
+
+// Returns what a cell costs to enter, or none if it's impassable or off the board.
+pub fn Board.cost(self, cell: Cell) -> Cost? {
+  row = try @rows.get(cell.y)
+  try row.get(cell.x)
+}
+
+// Returns an amount that no way between two cells can cost less than.
+internal fn Board.least_cost_between(self, a: Cell, b: Cell) -> i128 {
+  i128(@least_cost) * grid.distance(@layout, a, b)
+}

@@ -1,0 +1,21 @@
+import ./helpers { at, board_of }
+
+test "a board has the costs that it was given" {
+  board = board_of(["12#", "045"])
+  expect board.width == 3 and board.height == 2
+  expect board.cost(at(1, 0)) == 2 and board.cost(at(0, 1)) == 0 and board.cost(at(2, 1)) == 5
+  expect board.has(at(2, 0)) and board.cost(at(2, 0)) is none
+}
+
+test "a cell off the board is impassable" {
+  board = board_of(["111", "111"])
+  cell = each(at(-1, 1), at(3, 0), at(0, -1), at(0, 2), at(Int.max_value(), Int.min_value()))
+  expect not board.has(cell) and board.cost(cell) is none
+}
+
+test "the least cost between two cells goes by the cheapest cell" {
+  expect board_of(["9#9", "992"]).least_cost_between(at(0, 0), at(2, 1)) == 6
+
+  dearest = Board.new(:square, 3, 1, _ => Int.max_value())
+  expect dearest.least_cost_between(at(0, 0), at(2, 0)) == 2 * i128(Int.max_value())
+}
