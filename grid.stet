@@ -66,6 +66,14 @@ pub fn distance(layout: Layout, a: Cell, b: Cell) -> Int {
   if layout is :square { q.abs() + r.abs() } else { max(max(q.abs(), r.abs()), (q + r).abs()) }
 }
 
+// Returns a number that grows with a cell's distance from the straight line through a and b.
+pub fn drift(layout: Layout, a: Cell, b: Cell, cell: Cell) -> i128 {
+  (line_q, line_r) = offset_between(layout, a, b)
+  (q, r) = offset_between(layout, a, cell)
+  cross = i128(q) * line_r - i128(r) * line_q
+  max(cross, -cross)
+}
+
 // Measures from a to b along two straight axes. For hexagons these are "axial coordinates".
 fn offset_between(layout: Layout, a: Cell, b: Cell) -> (Int, Int) {
   dx = b.x - a.x

@@ -10,3 +10,6 @@ pub fn board_of(rows: [Str], layout: Layout = :square) -> Board {
 }
 
 fn cost_of(symbol: u8) -> Cost? { Int(try symbol.to_digit(10)) }
+
+// Writes cells as in "0,0 1,0".
+pub fn listed(cells: [Cell]) -> Text { cells.map(cell => "{cell.x},{cell.y}").join(" ") }
