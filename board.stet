@@ -50,6 +50,16 @@ pub fn Board.cost(self, cell: Cell) -> Cost? {
   try row.get(cell.x)
 }
 
+// Returns the cost of entering each cell after the first.
+internal fn Board.cost_along(self, chain: [Cell]) -> Cost {
+  var total = 0
+  for at in 1..chain.size {
+    total += @cost(chain[at]) else panic("a chain's cells are passable")
+  }
+
+  total
+}
+
 // Returns an amount that no way between two cells can cost less than.
 internal fn Board.least_cost_between(self, a: Cell, b: Cell) -> i128 {
   i128(@least_cost) * grid.distance(@layout, a, b)

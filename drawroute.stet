@@ -2,11 +2,16 @@
 
 pub module
 
-import ./board as boards
+import ./board
 import ./grid
+import ./route
 
-pub type Board = boards.Board
+pub type Board = board.Board
 pub type Cell = grid.Cell
-pub type Cost = boards.Cost
+pub type Cost = board.Cost
 pub type Direction = grid.Direction
 pub type Layout = grid.Layout
+
+pub type BadStart = route.BadStart
+pub type Outcome = route.Outcome
+pub type Route = route.Route

@@ -1,0 +1,65 @@
+// A route that follows a pointer.
+import ./board { Board, Cost }
+import ./grid { Cell }
+import ./search
+
+pub type Route {
+  pub readonly board: Board,
+  pub readonly budget: Cost,
+  // The starting cell, and then each cell that's entered.
+  pub readonly cells: List<Cell>,
+} where cells.size > 0
+
+// What a move of the pointer did to the route. After the first four, it ends at the pointer. After
+// the others, it's as it was.
+pub type Outcome =
+  | unchanged
+  | extended
+  | shortened
+  | rerouted
+  | out_of_reach
+  | impassable
+  | off_board
+
+// The starting cell is impassable or off the board.
+pub data BadStart { cell: Cell }
+
+BadStart is Shown {
+  fn text(self) -> Text {
+    "a route can't start at {@cell}, which is impassable or off the board"
+  }
+}
+
+pub fn Route.new(take board: Board, start: Cell, budget: Cost) -> Route fails BadStart {
+  if board.cost(start) is none { fail BadStart { cell: start } }
+  Route { board, budget, cells: [start] }
+}
+
+pub fn Route.end(self) -> Cell { @cells[@cells.size - 1] }
+
+// The starting cell is free, and every other is paid for as it's entered.
+pub fn Route.cost(self) -> Cost { @board.cost_along(@cells) }
+
+pub fn Route.budget_left(self) -> Cost { @budget - @cost() }
+
+// Moves the pointer to a cell, however far away, and makes the route end there if it can.
+pub fn Route.point_at(edit self, cell: Cell) -> ignorable Outcome {
+  if not @board.has(cell) { return :off_board }
+  if @board.cost(cell) is none { return :impassable }
+
+  last = @cells.size - 1
+  if @cells.find(cell) is some(at) {
+    @cells.truncate(at + 1)
+    return if at == last { :unchanged } else { :shortened }
+  }
+
+  way = @way_from(last, cell) else return :out_of_reach
+  @cells.extend(way[1..])
+  :extended
+}
+
+// Returns the cheapest way to the goal that could follow the route's cells up to `at`.
+fn Route.way_from(self, at: Size, goal: Cell) -> List<Cell>? {
+  kept = @cells[..at + 1]
+  search.cheapest_way(@board, kept, @budget - @board.cost_along(kept), goal)
+}

@@ -1,0 +1,49 @@
+import ./helpers { at, board_of, listed }
+
+const field = ["11111", "11111", "11111"]
+
+// Starts at the top left, and points at each cell in turn.
+fn traced(rows: [Str], budget: Cost, cells: [(Int, Int)]) -> Route {
+  var route = Route.new(board_of(rows), at(0, 0), budget)
+  for (x, y) in cells { route.point_at(at(x, y)) }
+  route
+}
+
+test "a route starts on a passable cell, which is free" {
+  board = board_of(["9#"])
+  route = Route.new(board, at(0, 0), 0)
+  expect listed(route.cells) == "0,0" and route.cost() == 0
+
+  start = each(at(1, 0), at(2, 0), at(0, -1))
+  expect Route.new(board, start, 9) fails BadStart { .. }
+}
+
+test "a detour is kept as it was traced" {
+  var route = traced(["121", "341"], 12, [(0, 1), (1, 1)])
+  expect route.point_at(at(1, 0)) == :extended
+  expect listed(route.cells) == "0,0 0,1 1,1 1,0"
+  expect route.cost() == 9 and route.budget_left() == 3
+}
+
+test "skipped cells are bridged from the route's end" {
+  var route = traced(["1111", "1191", "1111"], 9, [(0, 1), (0, 2)])
+  expect route.point_at(at(3, 1)) == :extended
+  expect listed(route.cells) == "0,0 0,1 0,2 1,2 2,2 3,2 3,1"
+}
+
+test "moving back onto the route cuts it off there" {
+  var route = traced(field, 9, [(0, 1), (1, 1), (1, 0), (2, 0)])
+  expect route.point_at(at(2, 0)) == :unchanged
+  expect route.point_at(at(1, 1)) == :shortened
+  expect listed(route.cells) == "0,0 0,1 1,1" and route.cost() == 2
+  expect route.point_at(at(0, 0)) == :shortened
+  expect listed(route.cells) == "0,0"
+}
+
+test "a cell that can't be reached leaves the route as it was" {
+  var route = traced(["11#1", "1111"], 3, [(0, 1), (1, 1)])
+  expect route.point_at(at(2, 0)) == :impassable
+  expect route.point_at(at(3, 1)) == :out_of_reach
+  expect route.point_at(each(at(4, 0), at(Int.min_value(), Int.max_value()))) == :off_board
+  expect listed(route.cells) == "0,0 0,1 1,1"
+}
