@@ -53,9 +53,33 @@ pub fn Route.point_at(edit self, cell: Cell) -> ignorable Outcome {
     return if at == last { :unchanged } else { :shortened }
   }
 
-  way = @way_from(last, cell) else return :out_of_reach
+  Branch { at, way } = @last_branch_to(cell) else return :out_of_reach
+  @cells.truncate(at + 1)
   @cells.extend(way[1..])
-  :extended
+  if at == last { :extended } else { :rerouted }
+}
+
+// A way that leaves the route at one of its cells.
+data Branch { at: Size, way: List<Cell> }
+
+// Finds the longest beginning of the route that can still reach a goal that isn't on it.
+fn Route.last_branch_to(self, goal: Cell) -> Branch? {
+  last = @cells.size - 1
+  if @way_from(last, goal) is some(way) { return Branch { at: last, way } }
+  if last == 0 { return none }
+
+  // If one beginning can reach the goal then so can each shorter one, by following the route. So a
+  // binary search finds the longest.
+  var best = Branch { at: 0, way: try @way_from(0, goal) }, too_far = last
+  while too_far - best.at > 1 {
+    middle = best.at + (too_far - best.at) / 2
+    match @way_from(middle, goal) {
+      some(way) => best = Branch { at: middle, way }
+      none => too_far = middle
+    }
+  }
+
+  best
 }
 
 // Returns the cheapest way to the goal that could follow the route's cells up to `at`.

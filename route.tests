@@ -47,3 +47,29 @@ test "a cell that can't be reached leaves the route as it was" {
   expect route.point_at(each(at(4, 0), at(Int.min_value(), Int.max_value()))) == :off_board
   expect listed(route.cells) == "0,0 0,1 1,1"
 }
+
+test "when the budget runs out, only the end is rerouted" {
+  // There are two detours, and the budget can keep only the first.
+  var route = traced(field, 7, [(0, 1), (1, 1), (1, 0), (2, 0), (2, 1), (3, 1), (3, 0)])
+  expect route.budget_left() == 0
+  expect route.point_at(at(4, 0)) == :rerouted
+  expect listed(route.cells) == "0,0 0,1 1,1 1,0 2,0 3,0 4,0"
+}
+
+test "a reroute may keep nothing but the start" {
+  var route = traced(field, 4, [(0, 1), (0, 2)])
+  expect route.point_at(at(4, 0)) == :rerouted
+  expect listed(route.cells) == "0,0 1,0 2,0 3,0 4,0"
+}
+
+test "a reroute may take a shortcut back to the cells that it dropped" {
+  var route = traced(["1111", "111#"], 4, [(0, 1), (1, 1), (2, 1), (2, 0)])
+  expect route.point_at(at(3, 0)) == :rerouted
+  expect listed(route.cells) == "0,0 1,0 2,0 3,0"
+}
+
+test "a route backs out of a dead end, and doesn't cross itself" {
+  var route = traced(["1111", "#1##"], 99, [(3, 0)])
+  expect route.point_at(at(1, 1)) == :rerouted
+  expect listed(route.cells) == "0,0 1,0 1,1"
+}

@@ -1,0 +1,130 @@
+// Compares the package with a slow model of the spec, which calls none of its code.
+import drawroute { Board, Cell, Layout, Outcome, Route }
+import random
+
+type Model {
+  layout: Layout,
+  costs: Map<Cell, Int>,  // The passable cells.
+  width: Int,
+  height: Int,
+  budget: Int,
+  cells: List<Cell>,
+}
+
+// Where a cell is drawn, if neighbors are 1 apart.
+fn Model.position(self, cell: Cell) -> (F64, F64) {
+  (x, y) = (F64(cell.x), F64(cell.y))
+  match @layout {
+    :square => (x, y)
+    :hex_odd_rows => (x + F64(cell.y % 2) / 2.0, y * 0.866)
+    :hex_even_rows => (x - F64(cell.y % 2) / 2.0, y * 0.866)
+    :hex_odd_columns => (x * 0.866, y + F64(cell.x % 2) / 2.0)
+    :hex_even_columns => (x * 0.866, y - F64(cell.x % 2) / 2.0)
+  }
+}
+
+fn Model.touch(self, a: Cell, b: Cell) -> Bool {
+  (ax, ay) = @position(a)
+  (bx, by) = @position(b)
+  0.9 < (ax - bx).powi(2) + (ay - by).powi(2) < 1.1
+}
+
+fn Model.cost(self, cells: [Cell]) -> Int { cells[1..].sum(cell => @costs[cell]) }
+
+// Returns the least cost and size of a route to each cell, if it begins with the first `kept`
+// cells.
+fn Model.best_routes(self, kept: Int) -> Map<Cell, (Int, Int)> {
+  var best = Map.of_pairs([(@cells[kept - 1], (@cost(@cells[..kept]), kept))])
+  loop {
+    before = copy best
+    for cell, price in @costs {
+      if @cells[..kept].has(cell) { continue }
+      for from, known in before {
+        offer = (known.0 + price, known.1 + 1)
+        is_better = not best.has(cell) or offer < best[cell]
+        if offer.0 <= @budget and is_better and @touch(from, cell) { best[cell] = offer }
+      }
+    }
+
+    if best == before { return best }
+  }
+}
+
+// Makes a move, and returns its outcome. The spec allows any of several equally good ways, so the
+// model checks the one in `actual` and then takes it.
+fn Model.point_at(edit self, cell: Cell, actual: [Cell]) -> Outcome {
+  if not (0 <= cell.x < @width and 0 <= cell.y < @height) { return :off_board }
+  if not @costs.has(cell) { return :impassable }
+  if @cells.last() == cell { return :unchanged }
+  if @cells.has(cell) {
+    while @cells.last() != cell { _ = @cells.pop() }
+    return :shortened
+  }
+
+  for kept in reverse 1..=@cells.size {
+    best = @best_routes(kept).get(cell) else continue
+    expect actual.first_items(kept) == @cells[..kept] and actual.last() == cell
+    expect (@cost(actual), actual.size) == best
+    outcome: Outcome = if kept == @cells.size { :extended } else { :rerouted }
+    @cells = copy actual
+    return outcome
+  }
+
+  :out_of_reach
+}
+
+fn Model.expect_matches(self, route: Route) {
+  expect route.cells == @cells and route.cost() == @cost(@cells) and route.cost() <= @budget
+  expect route.budget_left() == @budget - route.cost()
+  for i in 1..@cells.size { expect @touch(@cells[i - 1], @cells[i]) }
+  expect Set.of(@cells).size == @cells.size
+}
+
+// Makes a board of up to 6 by 6 cells, with some walls. On some boards, some cells are free.
+fn random_model(layout: Layout, edit rng: random.Rng) -> Model {
+  (width, height) = (2 + rng.below(5), 1 + rng.below(6))
+  (least, spread) = (rng.below(3), 1 + rng.below(4))
+  start = Cell { x: rng.below(width), y: rng.below(height) }
+  var costs = Map<Cell, Int>()
+  for y in 0..height {
+    for x in 0..width {
+      cell = Cell { x, y }
+      if cell == start or rng.below(6) > 0 { costs[cell] = least + rng.below(spread) }
+    }
+  }
+
+  Model { layout, costs, width, height, budget: rng.below(25), cells: [start] }
+}
+
+// Takes random turns on a random board, and returns what each move of the pointer did.
+fn play(layout: Layout, seed: Int) -> List<Outcome> {
+  var rng = random.new(seed), outcomes = List<Outcome>()
+  var model = random_model(layout, edit rng)
+  board = Board.new(layout, model.width, model.height, cell => model.costs.get(cell))
+  var route = Route.new(board, model.cells[0], model.budget)
+
+  for _ in 0..40 {
+    // Most moves are short, so that the route wanders as a traced one does.
+    reach = if rng.below(4) == 0 { 5 } else { 1 }
+    cell = Cell {
+      x: route.end().x - reach + rng.below(2 * reach + 1),
+      y: route.end().y - reach + rng.below(2 * reach + 1),
+    }
+
+    outcome = route.point_at(cell)
+    expect outcome == model.point_at(cell, route.cells)
+    outcomes.push(outcome)
+    model.expect_matches(route)
+  }
+
+  outcomes
+}
+
+test "a route agrees with the model" (layout: Layout, seed: u32) { _ = play(layout, seed) }
+
+test "the model's games meet every outcome often, on every layout" {
+  layout = each(Layout.all)
+  var outcomes = List<Outcome>()
+  for seed in 0..100 { outcomes.append(play(layout, seed)) }
+  for outcome in Outcome.all { expect outcomes.count(met => met == outcome) >= 30 }
+}
