@@ -1,6 +1,6 @@
 // A route that follows a pointer.
 import ./board { Board, Cost }
-import ./grid { Cell }
+import ./grid { Cell, Direction }
 import ./search
 
 pub type Route {
@@ -8,6 +8,8 @@ pub type Route {
   pub readonly budget: Cost,
   // The starting cell, and then each cell that's entered.
   pub readonly cells: List<Cell>,
+  // The last cell of the board that was pointed at, whether or not the route could follow.
+  pub readonly pointer: Cell,
 } where cells.size > 0
 
 // What a move of the pointer did to the route. After the first four, it ends at the pointer. After
@@ -32,7 +34,7 @@ BadStart is Shown {
 
 pub fn Route.new(take board: Board, start: Cell, budget: Cost) -> Route fails BadStart {
   if board.cost(start) is none { fail BadStart { cell: start } }
-  Route { board, budget, cells: [start] }
+  Route { board, budget, cells: [start], pointer: start }
 }
 
 pub fn Route.end(self) -> Cell { @cells[@cells.size - 1] }
@@ -45,6 +47,7 @@ pub fn Route.budget_left(self) -> Cost { @budget - @cost() }
 // Moves the pointer to a cell, however far away, and makes the route end there if it can.
 pub fn Route.point_at(edit self, cell: Cell) -> ignorable Outcome {
   if not @board.has(cell) { return :off_board }
+  @pointer = cell
   if @board.cost(cell) is none { return :impassable }
 
   last = @cells.size - 1
@@ -57,6 +60,12 @@ pub fn Route.point_at(edit self, cell: Cell) -> ignorable Outcome {
   @cells.truncate(at + 1)
   @cells.extend(way[1..])
   if at == last { :extended } else { :rerouted }
+}
+
+// Moves the pointer by one cell, as an arrow key does. The pointer stops at the board's edge, but
+// may cross cells that the route can't, and the route catches up on the other side.
+pub fn Route.press(edit self, arrow: Direction) -> ignorable Outcome {
+  @point_at(grid.next_cell(@board.layout, @pointer, arrow))
 }
 
 // A way that leaves the route at one of its cells.

@@ -73,3 +73,26 @@ test "a route backs out of a dead end, and doesn't cross itself" {
   expect route.point_at(at(1, 1)) == :rerouted
   expect listed(route.cells) == "0,0 1,0 1,1"
 }
+
+test "arrow keys trace a route, and take it back" {
+  var route = traced(field, 9, [])
+  for arrow in [Direction.south, :east, :north] { expect route.press(arrow) == :extended }
+  expect route.press(:south) == :shortened
+  expect route.press(:south_east) == :extended
+  expect listed(route.cells) == "0,0 0,1 1,1 2,1 2,2"
+}
+
+test "arrow keys carry the pointer over a wall, but not off the board" {
+  var route = traced(["1#1", "111"], 9, [])
+  expect route.press(:north) == :off_board and route.pointer == at(0, 0)
+  expect route.press(:east) == :impassable and route.pointer == at(1, 0)
+  expect route.press(:east) == :extended
+  expect listed(route.cells) == "0,0 0,1 1,1 2,1 2,0"
+}
+
+test "on hexagons in rows, the down arrow zigzags down one column" {
+  var route = Route.new(board_of(field, each(:hex_odd_rows, :hex_even_rows)), at(2, 0), 2)
+  route.press(:south)
+  route.press(:south)
+  expect listed(route.cells) == "2,0 2,1 2,2"
+}
