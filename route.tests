@@ -96,3 +96,61 @@ test "on hexagons in rows, the down arrow zigzags down one column" {
   route.press(:south)
   expect listed(route.cells) == "2,0 2,1 2,2"
 }
+
+test "a reroute stops at the last pin" {
+  var route = traced(field, 6, [(0, 2)])
+  expect route.pin()
+  route.point_at(at(3, 2))
+  expect route.point_at(at(2, 0)) == :rerouted
+  expect listed(route.cells) == "0,0 0,1 0,2 1,2 2,2 2,1 2,0"
+  expect route.point_at(at(3, 0)) == :out_of_reach
+}
+
+test "moving back cuts the route as far as the pin, and then goes on over the pinned part" {
+  var route = traced(["1231"], 9, [(2, 0)])
+  route.pin()
+  route.press(:east)
+  expect route.press(:west) == :shortened and route.pins == [2]
+  expect route.press(:west) == :extended
+  expect listed(route.cells) == "0,0 1,0 2,0 1,0" and route.cost() == 7
+}
+
+test "the start needs no pin, and no place is pinned twice" {
+  var route = traced(field, 9, [])
+  expect not route.pin() and not route.unpin()
+  route.press(:east)
+  expect route.pin() and not route.pin() and route.pins == [1]
+}
+
+test "removing a pin keeps the detour through it" {
+  var route = traced(field, 9, [(0, 1), (1, 1)])
+  route.pin()
+  route.point_at(at(1, 0))
+  expect route.unpin() and route.pins == []
+  expect listed(route.cells) == "0,0 0,1 1,1 1,0"
+}
+
+test "removing a pin removes the trip out to it and back" {
+  var route = traced(["1111", "#1##"], 9, [(3, 0)])
+  route.pin()
+  route.point_at(at(1, 1))
+  expect listed(route.cells) == "0,0 1,0 2,0 3,0 2,0 1,0 1,1"
+  route.unpin()
+  expect listed(route.cells) == "0,0 1,0 1,1"
+}
+
+test "removing a pin lets the route reach a pointer that was too far" {
+  var route = traced(field, 3, [(0, 2)])
+  route.pin()
+  expect route.point_at(at(3, 0)) == :out_of_reach
+  route.unpin()
+  expect listed(route.cells) == "0,0 1,0 2,0 3,0"
+}
+
+test "a reset route is as good as new" {
+  var route = traced(field, 9, [(0, 2)])
+  route.pin()
+  route.point_at(at(3, 0))
+  route.reset()
+  expect route == traced(field, 9, [])
+}

@@ -9,6 +9,8 @@ type Model {
   height: Int,
   budget: Int,
   cells: List<Cell>,
+  pointer: Cell,
+  pins: List<Int> = [],
 }
 
 // Where a cell is drawn, if neighbors are 1 apart.
@@ -31,6 +33,8 @@ fn Model.touch(self, a: Cell, b: Cell) -> Bool {
 
 fn Model.cost(self, cells: [Cell]) -> Int { cells[1..].sum(cell => @costs[cell]) }
 
+fn Model.last_pin(self) -> Int { @pins.last() else 0 }
+
 // Returns the least cost and size of a route to each cell, if it begins with the first `kept`
 // cells.
 fn Model.best_routes(self, kept: Int) -> Map<Cell, (Int, Int)> {
@@ -38,7 +42,7 @@ fn Model.best_routes(self, kept: Int) -> Map<Cell, (Int, Int)> {
   loop {
     before = copy best
     for cell, price in @costs {
-      if @cells[..kept].has(cell) { continue }
+      if @cells[@last_pin()..kept].has(cell) { continue }
       for from, known in before {
         offer = (known.0 + price, known.1 + 1)
         is_better = not best.has(cell) or offer < best[cell]
@@ -54,14 +58,15 @@ fn Model.best_routes(self, kept: Int) -> Map<Cell, (Int, Int)> {
 // model checks the one in `actual` and then takes it.
 fn Model.point_at(edit self, cell: Cell, actual: [Cell]) -> Outcome {
   if not (0 <= cell.x < @width and 0 <= cell.y < @height) { return :off_board }
+  @pointer = cell
   if not @costs.has(cell) { return :impassable }
   if @cells.last() == cell { return :unchanged }
-  if @cells.has(cell) {
+  if @cells[@last_pin()..].has(cell) {
     while @cells.last() != cell { _ = @cells.pop() }
     return :shortened
   }
 
-  for kept in reverse 1..=@cells.size {
+  for kept in reverse @last_pin() + 1..=@cells.size {
     best = @best_routes(kept).get(cell) else continue
     expect actual.first_items(kept) == @cells[..kept] and actual.last() == cell
     expect (@cost(actual), actual.size) == best
@@ -73,11 +78,30 @@ fn Model.point_at(edit self, cell: Cell, actual: [Cell]) -> Outcome {
   :out_of_reach
 }
 
+fn Model.pin(edit self) -> Bool {
+  if @cells.size == 1 or @pins.has(@cells.size - 1) { return false }
+  @pins.push(@cells.size - 1)
+  true
+}
+
+// Traces the cells after the pin again, one at a time, without it.
+fn Model.unpin(edit self, actual: [Cell]) -> Bool {
+  pin = @pins.pop() else return false
+  for cell in @cells.split_off(pin + 1) {
+    while @cells[@last_pin()..].has(cell) { _ = @cells.pop() }
+    @cells.push(cell)
+  }
+
+  _ = @point_at(@pointer, actual)
+  true
+}
+
 fn Model.expect_matches(self, route: Route) {
   expect route.cells == @cells and route.cost() == @cost(@cells) and route.cost() <= @budget
   expect route.budget_left() == @budget - route.cost()
   for i in 1..@cells.size { expect @touch(@cells[i - 1], @cells[i]) }
-  expect Set.of(@cells).size == @cells.size
+  expect route.pointer == @pointer and route.pins.map(pin => Int(pin)) == @pins
+  expect Set.of(@cells[@last_pin()..]).size == @cells.size - @last_pin()
 }
 
 // Makes a board of up to 6 by 6 cells, with some walls. On some boards, some cells are free.
@@ -93,7 +117,16 @@ fn random_model(layout: Layout, edit rng: random.Rng) -> Model {
     }
   }
 
-  Model { layout, costs, width, height, budget: rng.below(25), cells: [start] }
+  Model { layout, costs, width, height, budget: rng.below(25), cells: [start], pointer: start }
+}
+
+// Most moves are short, so that the route wanders as a traced one does.
+fn cell_near(cell: Cell, edit rng: random.Rng) -> Cell {
+  reach = if rng.below(4) == 0 { 5 } else { 1 }
+  Cell {
+    x: cell.x - reach + rng.below(2 * reach + 1),
+    y: cell.y - reach + rng.below(2 * reach + 1),
+  }
 }
 
 // Takes random turns on a random board, and returns what each move of the pointer did.
@@ -104,16 +137,20 @@ fn play(layout: Layout, seed: Int) -> List<Outcome> {
   var route = Route.new(board, model.cells[0], model.budget)
 
   for _ in 0..40 {
-    // Most moves are short, so that the route wanders as a traced one does.
-    reach = if rng.below(4) == 0 { 5 } else { 1 }
-    cell = Cell {
-      x: route.end().x - reach + rng.below(2 * reach + 1),
-      y: route.end().y - reach + rng.below(2 * reach + 1),
+    match rng.below(12) {
+      0 => expect route.pin() == model.pin()
+      1 => {
+        was_pinned = route.unpin()
+        expect was_pinned == model.unpin(route.cells)
+      }
+      else => {
+        cell = cell_near(route.end(), edit rng)
+        outcome = route.point_at(cell)
+        expect outcome == model.point_at(cell, route.cells)
+        outcomes.push(outcome)
+      }
     }
 
-    outcome = route.point_at(cell)
-    expect outcome == model.point_at(cell, route.cells)
-    outcomes.push(outcome)
     model.expect_matches(route)
   }
 
