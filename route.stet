@@ -111,6 +111,23 @@ pub fn Route.reset(edit self) {
   @pointer = @cells[0]
 }
 
+// Returns the cells that the route can still go on to from its end, with the budget that's left.
+// Each has the cost that the whole route would have, if that cell were pointed at next.
+pub fn Route.reachable(self) -> Map<Cell, Cost> {
+  var costs = @costs_from(@cells.size - 1)
+  _ = costs.swap_remove(@end())
+  costs
+}
+
+// Returns all the cells that the route can follow the pointer to, even if that takes a cut or a
+// reroute. Each has the least that a route through the pins can cost. Only the pins change this.
+pub fn Route.range(self) -> Map<Cell, Cost> { @costs_from(@anchor()) }
+
+fn Route.costs_from(self, at: Size) -> Map<Cell, Cost> {
+  spent = @board.cost_along(@cells[..at + 1])
+  search.costs_within(@board, @cells[@anchor()..at + 1], @budget - spent, spent)
+}
+
 // A way that leaves the route at one of its cells.
 data Branch { at: Size, way: List<Cell> }
 

@@ -154,3 +154,16 @@ test "a reset route is as good as new" {
   route.reset()
   expect route == traced(field, 9, [])
 }
+
+test "the reachable cells shrink as the budget is spent, and the range only with a pin" {
+  var route = traced(["1121", "1#11"], 4, [(1, 0)])
+  expect route.reachable() == Map.of_pairs([(at(2, 0), 3), (at(3, 0), 4), (at(2, 1), 4)])
+  expect listed(route.range().keys().sorted_by(cell => (cell.y, cell.x)))
+    == "0,0 1,0 2,0 3,0 0,1 2,1"
+
+  range = route.range()
+  route.point_at(at(3, 0))
+  expect route.reachable().is_empty() and route.range() == range
+  route.pin()
+  expect route.range() == Map.of_pairs([(at(3, 0), 4)])
+}

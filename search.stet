@@ -36,7 +36,18 @@ pub fn cheapest_way(board: Board, leg: [Cell], allowance: Cost, goal: Cell) -> L
   if marks.has(goal) { way_to(marks, leg[leg.size - 1], goal) } else { none }
 }
 
-fn explore(board: Board, leg: [Cell], allowance: Cost, goal: Cell) -> Map<Cell, Mark> {
+// Returns each cell that a way can end on within the allowance, with the least that the way costs
+// added to `spent`.
+pub fn costs_within(board: Board, leg: [Cell], allowance: Cost, spent: Cost) -> Map<Cell, Cost> {
+  require leg.size > 0
+
+  var costs = Map<Cell, Cost>()
+  for cell, mark in explore(board, leg, allowance, none) { costs[cell] = spent + mark.cost }
+  costs
+}
+
+// Marks cells until it has the best way to the goal. With no goal, it marks all that it can afford.
+fn explore(board: Board, leg: [Cell], allowance: Cost, goal: Cell?) -> Map<Cell, Mark> {
   require leg.size > 0
 
   start = leg[leg.size - 1]
@@ -54,7 +65,7 @@ fn explore(board: Board, leg: [Cell], allowance: Cost, goal: Cell) -> Map<Cell, 
       if not grid.has_side(board.layout, side) { continue }
       cell = grid.next_cell(board.layout, lead.cell, side)
       price = board.cost(cell) else continue
-      if board.least_cost_between(cell, goal) + here.cost + price > allowance { continue }
+      if least_cost_left(board, cell, goal) + here.cost + price > allowance { continue }
 
       mark = Mark { cost: here.cost + price, steps: here.steps + 1, previous: lead.cell }
       if marks.get(cell) is some(known) and not is_better(mark, known) { continue }
@@ -69,15 +80,20 @@ fn explore(board: Board, leg: [Cell], allowance: Cost, goal: Cell) -> Map<Cell, 
 
 fn is_better(a: Mark, b: Mark) -> Bool { (a.cost, a.steps) < (b.cost, b.steps) }
 
-fn lead_at(board: Board, start: Cell, goal: Cell, cell: Cell, mark: Mark) -> Lead {
-  steps_left = grid.distance(board.layout, cell, goal)
+fn least_cost_left(board: Board, cell: Cell, goal: Cell?) -> i128 {
+  board.least_cost_between(cell, goal else return 0)
+}
+
+fn lead_at(board: Board, start: Cell, goal: Cell?, cell: Cell, mark: Mark) -> Lead {
+  target = goal else cell
+  steps_left = grid.distance(board.layout, cell, target)
   Lead {
     cell,
     cost: mark.cost,
-    best_cost: board.least_cost_between(cell, goal) + mark.cost,
+    best_cost: least_cost_left(board, cell, goal) + mark.cost,
     best_steps: mark.steps + steps_left,
     steps_left,
-    drift: grid.drift(board.layout, start, goal, cell),
+    drift: grid.drift(board.layout, start, target, cell),
   }
 }
 

@@ -1,5 +1,5 @@
 // Compares the package with a slow model of the spec, which calls none of its code.
-import drawroute { Board, Cell, Layout, Outcome, Route }
+import drawroute { Board, Cell, Cost, Layout, Outcome, Route }
 import random
 
 type Model {
@@ -102,6 +102,14 @@ fn Model.expect_matches(self, route: Route) {
   for i in 1..@cells.size { expect @touch(@cells[i - 1], @cells[i]) }
   expect route.pointer == @pointer and route.pins.map(pin => Int(pin)) == @pins
   expect Set.of(@cells[@last_pin()..]).size == @cells.size - @last_pin()
+
+  onward = @best_routes(@cells.size).filter((cell, _) => cell != route.end())
+  expect_same_costs(route.reachable(), onward)
+  expect_same_costs(route.range(), @best_routes(@last_pin() + 1))
+}
+
+fn expect_same_costs(actual: Map<Cell, Cost>, best: Map<Cell, (Int, Int)>) {
+  expect actual.size == best.size and actual.all((cell, cost) => best.get(cell)?.0 == cost)
 }
 
 // Makes a board of up to 6 by 6 cells, with some walls. On some boards, some cells are free.
@@ -145,7 +153,10 @@ fn play(layout: Layout, seed: Int) -> List<Outcome> {
       }
       else => {
         cell = cell_near(route.end(), edit rng)
+        (reachable, range) = (route.reachable(), route.range())
         outcome = route.point_at(cell)
+        expect reachable.get(cell) == if outcome is :extended { route.cost() } else { none }
+        expect range.has(cell) == (route.end() == cell)
         expect outcome == model.point_at(cell, route.cells)
         outcomes.push(outcome)
       }
