@@ -2,6 +2,7 @@
 
 pub module
 
+import ./arrow
 import ./board
 import ./grid
 import ./route
@@ -15,3 +16,6 @@ pub type Layout = grid.Layout
 pub type BadStart = route.BadStart
 pub type Outcome = route.Outcome
 pub type Route = route.Route
+
+pub type Piece = arrow.Piece
+pub type Shape = arrow.Shape

@@ -1,4 +1,5 @@
 // A route that follows a pointer.
+import ./arrow { Piece }
 import ./board { Board, Cost }
 import ./grid { Cell, Direction }
 import ./search
@@ -47,6 +48,9 @@ pub fn Route.cost(self) -> Cost { @board.cost_along(@cells) }
 
 pub fn Route.budget_left(self) -> Cost { @budget - @cost() }
 
+// Returns the arrow's pieces, one for each of the route's cells.
+pub fn Route.pieces(self) -> List<Piece> { arrow.pieces(@board.layout, @cells, @pins) }
+
 // Returns the position in `cells` where the last leg begins.
 fn Route.anchor(self) -> Size { @pins.last() else 0 }
 
@@ -71,8 +75,8 @@ pub fn Route.point_at(edit self, cell: Cell) -> ignorable Outcome {
 
 // Moves the pointer by one cell, as an arrow key does. The pointer stops at the board's edge, but
 // may cross cells that the route can't, and the route catches up on the other side.
-pub fn Route.press(edit self, arrow: Direction) -> ignorable Outcome {
-  @point_at(grid.next_cell(@board.layout, @pointer, arrow))
+pub fn Route.press(edit self, key: Direction) -> ignorable Outcome {
+  @point_at(grid.next_cell(@board.layout, @pointer, key))
 }
 
 // Makes the route's end a waypoint, so that the pointer can't change the route up to there. Returns

@@ -76,7 +76,7 @@ test "a route backs out of a dead end, and doesn't cross itself" {
 
 test "arrow keys trace a route, and take it back" {
   var route = traced(field, 9, [])
-  for arrow in [Direction.south, :east, :north] { expect route.press(arrow) == :extended }
+  for key in [Direction.south, :east, :north] { expect route.press(key) == :extended }
   expect route.press(:south) == :shortened
   expect route.press(:south_east) == :extended
   expect listed(route.cells) == "0,0 0,1 1,1 2,1 2,2"

@@ -1,5 +1,5 @@
 // Compares the package with a slow model of the spec, which calls none of its code.
-import drawroute { Board, Cell, Cost, Layout, Outcome, Route }
+import drawroute { Board, Cell, Cost, Direction, Layout, Outcome, Route }
 import random
 
 type Model {
@@ -29,6 +29,15 @@ fn Model.touch(self, a: Cell, b: Cell) -> Bool {
   (ax, ay) = @position(a)
   (bx, by) = @position(b)
   0.9 < (ax - bx).powi(2) + (ay - by).powi(2) < 1.1
+}
+
+// Whether a side of a cell is the one that's drawn facing another, or both are missing.
+fn Model.faces(self, cell: Cell, side: Direction?, other: Cell?) -> Bool {
+  (x, y) = @position(cell)
+  (other_x, other_y) = @position(other else return side is none)
+  north_south = if other_y < y { "north" } else if other_y > y { "south" } else { "" }
+  east_west = if other_x < x { "west" } else if other_x > x { "east" } else { "" }
+  side?.name == "{north_south}_{east_west}".trim_chars("_")
 }
 
 fn Model.cost(self, cells: [Cell]) -> Int { cells[1..].sum(cell => @costs[cell]) }
@@ -102,6 +111,14 @@ fn Model.expect_matches(self, route: Route) {
   for i in 1..@cells.size { expect @touch(@cells[i - 1], @cells[i]) }
   expect route.pointer == @pointer and route.pins.map(pin => Int(pin)) == @pins
   expect Set.of(@cells[@last_pin()..]).size == @cells.size - @last_pin()
+
+  pieces = route.pieces()
+  expect pieces.map(piece => piece.cell) == @cells
+  for i, piece in pieces {
+    expect @faces(piece.cell, piece.entry, @cells.get(i - 1))
+    expect @faces(piece.cell, piece.exit, @cells.get(i + 1))
+    expect piece.is_pinned == @pins.has(i) and (piece.is_pinned or piece.shape() is not :u_turn)
+  }
 
   onward = @best_routes(@cells.size).filter((cell, _) => cell != route.end())
   expect_same_costs(route.reachable(), onward)
