@@ -1,5 +1,6 @@
 // The cells that a route may use, and what each costs to enter.
 import ./grid { Cell, Layout }
+import ./screen { Point }
 
 // What a cell costs to enter, what a route costs, or a budget.
 pub type Cost = Int where it >= 0
@@ -49,6 +50,15 @@ pub fn Board.cost(self, cell: Cell) -> Cost? {
   row = try @rows.get(cell.y)
   try row.get(cell.x)
 }
+
+// Returns the cell under a mouse or a finger, or none if that's off the board.
+pub fn Board.cell_at(self, point: Point) -> Cell? {
+  cell = try screen.cell_at(@layout, point)
+  if @has(cell) { cell } else { none }
+}
+
+// Returns where to draw a cell.
+pub fn Board.center(self, cell: Cell) -> Point { screen.center(@layout, cell) }
 
 // Returns the cost of entering each cell after the first.
 internal fn Board.cost_along(self, chain: [Cell]) -> Cost {

@@ -6,6 +6,7 @@ import ./arrow
 import ./board
 import ./grid
 import ./route
+import ./screen
 
 pub type Board = board.Board
 pub type Cell = grid.Cell
@@ -18,4 +19,5 @@ pub type Outcome = route.Outcome
 pub type Route = route.Route
 
 pub type Piece = arrow.Piece
+pub type Point = screen.Point
 pub type Shape = arrow.Shape

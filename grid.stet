@@ -50,7 +50,8 @@ pub fn next_cell(layout: Layout, cell: Cell, direction: Direction) -> Cell {
   Cell { x: cell.x + dx, y: cell.y + dy }
 }
 
-fn is_pushed(layout: Layout, cell: Cell) -> Bool {
+// Whether a cell is in a row or a column that's pushed by half a cell.
+pub fn is_pushed(layout: Layout, cell: Cell) -> Bool {
   match layout {
     :square => false
     :hex_odd_rows => cell.y % 2 != 0
