@@ -1,0 +1,88 @@
+// Runs the slowest kinds of event on boards of a million cells, and prints how long each takes.
+import drawroute { Board, Cell, Outcome, Route }
+import random
+
+const side = 1000
+const last = side - 1
+const plenty = 1_000_000_000
+
+fn at(x: Int, y: Int) -> Cell { Cell { x, y } }
+
+fn timed(what: Str, is_right: fn() -> Bool) {
+  began = Clock.monotonic()
+  if not is_right() { panic("wrong answer: {what}") }
+  Console.print("{what}: {Clock.monotonic() - began}")
+}
+
+fn time_move(what: Str, edit route: Route, cell: Cell, outcome: Outcome) {
+  timed(what, () => route.point_at(cell) == outcome)
+}
+
+fn open_ground() {
+  var route = Route.new(Board.new(:square, side, side, _ => 1), at(0, 0), 2 * last + 2)
+  timed("trace 1,000 steps", () => {
+    for _ in 0..last { route.press(:east) }
+    route.press(:south) == :extended
+  })
+
+  time_move("jump across open ground", edit route, at(last, last), :extended)
+  time_move("reroute across open ground", edit route, at(0, last), :rerouted)
+  timed("list a range of a million cells", () => route.range().size == side * side)
+}
+
+fn rough_ground() {
+  var rng = random.new(1)
+  board = Board.new(:hex_odd_rows, side, side, _ => 1 + rng.below(9))
+  var route = Route.new(board, at(0, 0), 5000)
+  time_move("jump across rough hexagons", edit route, at(last, last), :extended)
+  time_move("reroute across rough hexagons", edit route, at(0, last), :rerouted)
+}
+
+// The route is a wall across the board, so each search from beyond the gap floods half of it.
+fn fenced_in() {
+  board = Board.new(:square, side, side, cell => {
+    if cell.y == 499 and cell.x != 300 { none } else { 1 }
+  })
+
+  var route = Route.new(board, at(0, 500), plenty)
+  route.point_at(at(last, 500))
+  time_move("back up to the only gap in a wall", edit route, at(last, 0), :rerouted)
+}
+
+// One corridor winds through the whole board.
+fn maze() {
+  board = Board.new(:square, side, side, cell => {
+    gap = if cell.y % 4 == 1 { last } else { 0 }
+    if cell.y % 2 == 0 or cell.x == gap { 1 } else { none }
+  })
+
+  var route = Route.new(board, at(0, 0), plenty)
+  time_move("bridge half a million cells", edit route, at(0, last), :extended)
+  timed("list their pieces", () => route.pieces().size == 500_500)
+  route.pin()
+  time_move("return over them", edit route, at(1, 0), :extended)
+  timed("remove the pin", () => route.unpin() and route.cells.size == 2)
+}
+
+// For comparison, a board of a large game's size.
+fn game_sized() {
+  var rng = random.new(1)
+  board = Board.new(:hex_odd_rows, 64, 64, _ => 1 + rng.below(3))
+  var route = Route.new(board, at(32, 32), 30)
+  timed("1,000 jumps and redraws on 64 by 64", () => {
+    for _ in 0..1000 {
+      route.point_at(at(16 + rng.below(32), 16 + rng.below(32)))
+      if route.pieces().size + route.reachable().size > 64 * 64 { return false }
+    }
+
+    true
+  })
+}
+
+fn main() {
+  game_sized()
+  open_ground()
+  rough_ground()
+  fenced_in()
+  maze()
+}
