@@ -62,8 +62,13 @@ pub fn Board.center(self, cell: Cell) -> Point { screen.center(@layout, cell) }
 
 // Returns the cost of entering each cell after the first.
 internal fn Board.cost_along(self, chain: [Cell]) -> Cost {
+  proved require @is_chain(chain)
+  claim result == @total(chain)
+
   var total = 0
   for at in 1..chain.size {
+    invariant total == @total(chain[..at])
+
     total += @cost(chain[at]) else panic("a chain's cells are passable")
   }
 
@@ -73,4 +78,23 @@ internal fn Board.cost_along(self, chain: [Cell]) -> Cost {
 // Returns an amount that no way between two cells can cost less than.
 internal fn Board.least_cost_between(self, a: Cell, b: Cell) -> i128 {
   i128(@least_cost) * grid.distance(@layout, a, b)
+}
+
+// Claims are written in these terms.
+
+// Whether there's at least one cell, all are passable, and each is adjacent to the one before.
+pub spec fn Board.is_chain(self, cells: [Cell]) -> Bool {
+  cells.size > 0
+    and (every cell in cells { @cost(cell) is not none })
+    and every i in 1..cells.size { grid.are_adjacent(@layout, cells[i - 1], cells[i]) }
+}
+
+pub spec fn Board.price(self, cell: Cell) -> Int { @cost(cell) else 0 }
+
+// What it costs to enter each cell after the first.
+pub spec fn Board.total(self, cells: [Cell]) -> Int {
+  claim result >= 0
+
+  if cells.size <= 1 { return 0 }
+  @total(cells[..cells.size - 1]) + @price(cells[cells.size - 1])
 }

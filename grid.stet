@@ -50,6 +50,18 @@ pub fn next_cell(layout: Layout, cell: Cell, direction: Direction) -> Cell {
   Cell { x: cell.x + dx, y: cell.y + dy }
 }
 
+pub fn neighbors(layout: Layout, cell: Cell) -> List<Cell> {
+  claim every other in result { are_adjacent(layout, cell, other) }
+
+  var found = List<Cell>()
+  found.reserve(6)
+  for side in Direction.all {
+    if has_side(layout, side) { found.push(next_cell(layout, cell, side)) }
+  }
+
+  found
+}
+
 // Whether a cell is in a row or a column that's pushed by half a cell.
 pub fn is_pushed(layout: Layout, cell: Cell) -> Bool {
   match layout {

@@ -1,7 +1,3 @@
-fn neighbors(layout: Layout, cell: Cell) -> List<Cell> {
-  Direction.all.filter(side => has_side(layout, side)).map(side => next_cell(layout, cell, side))
-}
-
 fn neighbors_of(layout: Layout, x: Int, y: Int) -> Text {
   neighbors(layout, Cell { x, y }).map(cell => "{cell.x},{cell.y}").join(" ")
 }

@@ -1,4 +1,6 @@
 // A route that follows a pointer.
+part proofs/route
+
 import ./arrow { Piece }
 import ./board { Board, Cost }
 import ./grid { Cell, Direction }
@@ -15,6 +17,15 @@ pub type Route {
   // The last cell of the board that was pointed at, whether or not the route could follow.
   pub readonly pointer: Cell,
 } where cells.size > 0
+  claim @board.is_chain(@cells)
+  claim @board.total(@cells) <= @budget
+  claim every i, pin in @pins {
+    0 < pin < @cells.size and every j in 0..i { @pins[j] < pin }
+  }
+  claim repeats_only_across_pins(@cells, @pins)
+  claim every method {
+    @cells[0] == old @cells[0] and @budget == old @budget and identical(@board, old @board)
+  }
 
 // What a move of the pointer did to the route. After the first four, it ends at the pointer. After
 // the others, it's as it was.
@@ -37,6 +48,15 @@ BadStart is Shown {
 }
 
 pub fn Route.new(take board: Board, start: Cell, budget: Cost) -> Route fails BadStart {
+  claim fails == (board.cost(start) is none)
+  claim if succeeds {
+    result.cells == [start]
+      and result.pins.is_empty()
+      and result.pointer == start
+      and result.budget == budget
+      and identical(result.board, old board)
+  }
+
   if board.cost(start) is none { fail BadStart { cell: start } }
   Route { board, budget, cells: [start], pins: [], pointer: start }
 }
@@ -44,7 +64,11 @@ pub fn Route.new(take board: Board, start: Cell, budget: Cost) -> Route fails Ba
 pub fn Route.end(self) -> Cell { @cells[@cells.size - 1] }
 
 // The starting cell is free, and every other is paid for as it's entered.
-pub fn Route.cost(self) -> Cost { @board.cost_along(@cells) }
+pub fn Route.cost(self) -> Cost {
+  claim result == @board.total(@cells) and result <= @budget
+
+  @board.cost_along(@cells)
+}
 
 pub fn Route.budget_left(self) -> Cost { @budget - @cost() }
 
@@ -63,14 +87,24 @@ pub fn Route.point_at(edit self, cell: Cell) -> ignorable Outcome {
   last = @cells.size - 1
   if @cells[@anchor()..].find(cell) is some(offset) {
     at = @anchor() + offset
-    @cells.truncate(at + 1)
+    @continue_from(at, [cell])
     return if at == last { :unchanged } else { :shortened }
   }
 
   Branch { at, way } = @last_branch_to(cell) else return :out_of_reach
-  @cells.truncate(at + 1)
-  @cells.extend(way[1..])
+  @continue_from(at, way)
   if at == last { :extended } else { :rerouted }
+}
+
+// Replaces the route's cells from `at` on with a way that begins there.
+fn Route.continue_from(edit self, at: Size, way: [Cell]) {
+  proved require @can_follow(at, way) and search.has_no_repeats(way)
+  claim @cells == old @cells[..at] + way
+
+  proof splice(@board, @cells, at, way)
+  proof splice_keeps_legs(@cells, @pins, at, way)
+  @cells.truncate(at)
+  @cells.extend(way)
 }
 
 // Moves the pointer by one cell, as an arrow key does. The pointer stops at the board's edge, but
@@ -100,11 +134,19 @@ pub fn Route.unpin(edit self) -> ignorable Bool {
 // Removes the last pin, and the largest loop through it, as if the last leg had been traced without
 // the pin and had cut the leg before it.
 fn Route.join_last_legs(edit self) {
+  require @pins.size > 0
+  claim @pins == (old @pins)[..old @pins.size - 1] and @end() == (old self).end()
+  claim (old @cells)[..@anchor() + 1].is_prefix_of(@cells)
+
+  spec pins_before = @pins
   pin = @pins.pop() else panic("there's a pin")
   later = Set.of(@cells[pin..])
-  var leaves = @anchor(), rejoins = pin
-  while not later.has(@cells[leaves]) { leaves += 1 }
-  while @cells[rejoins] != @cells[leaves] { rejoins += 1 }
+  anchor = @pins.last() else 0
+  leaves = anchor
+    + (@cells[anchor..].find_where(cell => later.has(cell)) else panic("both legs have the pin"))
+  rejoins = pin + (@cells[pin..].find(@cells[leaves]) else panic("it was found in the last leg"))
+  proof loop_can_go(@board, @cells, leaves, rejoins)
+  proof joined_leg_has_no_repeats(@cells, pins_before, leaves, rejoins)
   @cells.remove_range(leaves, rejoins)
 }
 
@@ -128,6 +170,8 @@ pub fn Route.reachable(self) -> Map<Cell, Cost> {
 pub fn Route.range(self) -> Map<Cell, Cost> { @costs_from(@anchor()) }
 
 fn Route.costs_from(self, at: Size) -> Map<Cell, Cost> {
+  require at < @cells.size
+
   spent = @board.cost_along(@cells[..at + 1])
   search.costs_within(@board, @cells[@anchor()..at + 1], @budget - spent, spent)
 }
@@ -137,6 +181,8 @@ data Branch { at: Size, way: List<Cell> }
 
 // Finds the longest beginning of the route that can still reach a goal that isn't on its last leg.
 fn Route.last_branch_to(self, goal: Cell) -> Branch? {
+  claim if result is some(branch) { @is_branch_to(branch, goal) }
+
   last = @cells.size - 1
   if @way_from(last, goal) is some(way) { return Branch { at: last, way } }
   if last == @anchor() { return none }
@@ -145,6 +191,8 @@ fn Route.last_branch_to(self, goal: Cell) -> Branch? {
   // binary search finds the longest.
   var best = Branch { at: @anchor(), way: try @way_from(@anchor(), goal) }, too_far = last
   while too_far - best.at > 1 {
+    invariant @is_branch_to(best, goal) and best.at < too_far <= last
+
     middle = best.at + (too_far - best.at) / 2
     match @way_from(middle, goal) {
       some(way) => best = Branch { at: middle, way }
@@ -157,6 +205,36 @@ fn Route.last_branch_to(self, goal: Cell) -> Branch? {
 
 // Returns the cheapest way to the goal that could follow the route's cells up to `at`.
 fn Route.way_from(self, at: Size, goal: Cell) -> List<Cell>? {
+  require @anchor() <= at < @cells.size
+  claim if result is some(way) {
+    @can_follow(at, way) and way[way.size - 1] == goal and search.has_no_repeats(way)
+  }
+
   allowance = @budget - @board.cost_along(@cells[..at + 1])
   search.cheapest_way(@board, @cells[@anchor()..at + 1], allowance, goal)
+}
+
+// Claims are written in these terms.
+
+// Whether a way may replace the route's cells from `at` on. It keeps the pins and the budget, and
+// doesn't cross what's left of the last leg.
+pub spec fn Route.can_follow(self, at: Int, way: [Cell]) -> Bool {
+  @anchor() <= at < @cells.size
+    and search.is_way(
+      @board,
+      @cells[@anchor()..at + 1],
+      @budget - @board.total(@cells[..at + 1]),
+      way,
+    )
+}
+
+// Whether there's a pin between every two visits to one cell.
+pub spec fn repeats_only_across_pins(cells: [Cell], pins: [Size]) -> Bool {
+  every j in 0..cells.size {
+    every i in 0..j {
+      if cells[i] == cells[j] {
+        any pin in pins { i < pin < j }
+      }
+    }
+  }
 }

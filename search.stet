@@ -3,8 +3,10 @@
 //
 // This is the A* algorithm. It keeps its marks in a Map, so its work depends on the cells that it
 // looks at, and not on the size of the board.
+part proofs/search
+
 import ./board { Board, Cost }
-import ./grid { Cell, Direction }
+import ./grid { Cell }
 
 // The best way to a cell that has been found so far.
 data Mark { cost: Cost, steps: Size, previous: Cell }
@@ -27,13 +29,30 @@ fn comes_first(a: Lead, b: Lead) -> Bool {
     < (b.best_cost, b.best_steps, b.steps_left, b.drift, b.cell.y, b.cell.x)
 }
 
+// With no goal, a search marks all the cells that it can afford.
+type Search { board: Board, start: Cell, taken: Set<Cell>, allowance: Cost, goal: Cell? }
+
+fn Search.new(take board: Board, leg: [Cell], allowance: Cost, goal: Cell?) -> Search {
+  require leg.size > 0
+
+  Search { board, start: leg[leg.size - 1], taken: Set.of(leg), allowance, goal }
+}
+
 // Returns the cheapest way to the goal, and of those the shortest, or none if there's no way that
 // costs at most the allowance.
 pub fn cheapest_way(board: Board, leg: [Cell], allowance: Cost, goal: Cell) -> List<Cell>? {
   require leg.size > 0
+  proved require board.is_chain(leg)
+  claim if result is some(way) {
+    is_way(board, leg, allowance, way) and way[way.size - 1] == goal and has_no_repeats(way)
+  }
 
-  marks = explore(board, leg, allowance, goal)
-  if marks.has(goal) { way_to(marks, leg[leg.size - 1], goal) } else { none }
+  search = Search(board, leg, allowance, goal)
+  marks = search.explore()
+  if not marks.has(goal) { return none }
+  way = search.way_to(marks, goal)
+  proof marks_lead_to_a_way(search, marks, way)
+  way
 }
 
 // Returns each cell that a way can end on within the allowance, with the least that the way costs
@@ -42,68 +61,105 @@ pub fn costs_within(board: Board, leg: [Cell], allowance: Cost, spent: Cost) -> 
   require leg.size > 0
 
   var costs = Map<Cell, Cost>()
-  for cell, mark in explore(board, leg, allowance, none) { costs[cell] = spent + mark.cost }
+  for cell, mark in Search(board, leg, allowance, none).explore() {
+    costs[cell] = spent + mark.cost
+  }
+
   costs
 }
 
-// Marks cells until it has the best way to the goal. With no goal, it marks all that it can afford.
-fn explore(board: Board, leg: [Cell], allowance: Cost, goal: Cell?) -> Map<Cell, Mark> {
-  require leg.size > 0
+// Marks cells until it has the best way to the goal, or there are no more that it can afford.
+fn Search.explore(self) -> Map<Cell, Mark> {
+  claim @are_sound(result)
 
-  start = leg[leg.size - 1]
-  taken = Set.of(leg)
   var marks = Map<Cell, Mark>(), leads = Heap<Lead>()
-  marks[start] = Mark { cost: 0, steps: 0, previous: start }
-  leads.push(lead_at(board, start, goal, start, marks[start]), comes_first)
+  marks[@start] = Mark { cost: 0, steps: 0, previous: @start }
+  leads.push(@lead_at(@start, marks[@start]), comes_first)
 
   while leads.pop(comes_first) is some(lead) {
-    if lead.cell == goal { break }
-    here = marks[lead.cell]
-    if here.cost < lead.cost { continue }
+    invariant @are_sound(marks)
 
-    for side in Direction.all {
-      if not grid.has_side(board.layout, side) { continue }
-      cell = grid.next_cell(board.layout, lead.cell, side)
-      price = board.cost(cell) else continue
-      if least_cost_left(board, cell, goal) + here.cost + price > allowance { continue }
+    if lead.cell == @goal { break }
 
-      mark = Mark { cost: here.cost + price, steps: here.steps + 1, previous: lead.cell }
-      if marks.get(cell) is some(known) and not is_better(mark, known) { continue }
-      if taken.has(cell) { continue }
-      marks[cell] = mark
-      leads.push(lead_at(board, start, goal, cell, mark), comes_first)
-    }
+    // A cell is queued again when a cheaper way to it is found, and its older lead is then stale.
+    if marks[lead.cell].cost < lead.cost { continue }
+    @expand(lead.cell, edit marks, edit leads)
   }
 
   marks
 }
 
-fn is_better(a: Mark, b: Mark) -> Bool { (a.cost, a.steps) < (b.cost, b.steps) }
+// Marks and queues each neighbor of a cell, if the way through that cell is its best so far.
+fn Search.expand(self, from: Cell, edit marks: Map<Cell, Mark>, edit leads: Heap<Lead>) {
+  proved require @are_sound(marks)
+  claim @are_sound(marks)
 
-fn least_cost_left(board: Board, cell: Cell, goal: Cell?) -> i128 {
-  board.least_cost_between(cell, goal else return 0)
+  here = marks[from]
+  for cell in grid.neighbors(@board.layout, from) {
+    invariant @are_sound(marks) and marks.get(from) == here
+
+    price = @board.cost(cell) else continue
+    if price > @allowance - here.cost { continue }
+
+    mark = Mark { cost: here.cost + price, steps: here.steps + 1, previous: from }
+    if marks.get(cell) is some(known) and not is_better(mark, known) { continue }
+    if @taken.has(cell) or @least_cost_left(cell) > @allowance - mark.cost { continue }
+    marks[cell] = mark
+    leads.push(@lead_at(cell, mark), comes_first)
+  }
 }
 
-fn lead_at(board: Board, start: Cell, goal: Cell?, cell: Cell, mark: Mark) -> Lead {
-  target = goal else cell
-  steps_left = grid.distance(board.layout, cell, target)
+fn is_better(a: Mark, b: Mark) -> Bool {
+  a.cost < b.cost or (a.cost == b.cost and a.steps < b.steps)
+}
+
+fn Search.least_cost_left(self, cell: Cell) -> i128 {
+  @board.least_cost_between(cell, @goal else return 0)
+}
+
+fn Search.lead_at(self, cell: Cell, mark: Mark) -> Lead {
+  target = @goal else cell
+  steps_left = grid.distance(@board.layout, cell, target)
   Lead {
     cell,
     cost: mark.cost,
-    best_cost: least_cost_left(board, cell, goal) + mark.cost,
+    best_cost: @least_cost_left(cell) + mark.cost,
     best_steps: mark.steps + steps_left,
     steps_left,
-    drift: grid.drift(board.layout, start, target, cell),
+    drift: grid.drift(@board.layout, @start, target, cell),
   }
 }
 
-fn way_to(marks: Map<Cell, Mark>, start: Cell, goal: Cell) -> List<Cell> {
-  var way: List<Cell> = [goal], cell = goal
-  while cell != start {
+// Follows the marks back from a cell to the start.
+fn Search.way_to(self, marks: Map<Cell, Mark>, end: Cell) -> List<Cell> {
+  proved require @are_sound(marks) and marks.has(end)
+  claim @follows(marks, result) and result[0] == @start and result[result.size - 1] == end
+
+  var backward: List<Cell> = [end], cell = end
+  while cell != @start {
+    invariant backward.size > 0 and backward[0] == end and backward[backward.size - 1] == cell
+    invariant every earlier in backward { marks.has(earlier) }
+    invariant every i in 1..backward.size {
+      backward[i - 1] != @start and marks[backward[i - 1]].previous == backward[i]
+    }
+
     cell = marks[cell].previous
-    way.push(cell)
+    backward.push(cell)
   }
 
-  way.reverse()
-  way
+  backward.reversed()
+}
+
+// Whether a chain goes on from the end of a leg within an allowance, and doesn't enter the leg.
+pub spec fn is_way(board: Board, leg: [Cell], allowance: Int, way: [Cell]) -> Bool {
+  board.is_chain(way)
+    and way[0] == leg.last()
+    and board.total(way) <= allowance
+    and every i in 1..way.size { not leg.has(way[i]) }
+}
+
+pub spec fn has_no_repeats(cells: [Cell]) -> Bool {
+  every j in 0..cells.size {
+    every i in 0..j { cells[i] != cells[j] }
+  }
 }

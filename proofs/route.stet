@@ -1,0 +1,56 @@
+part of route
+
+spec fn Route.is_branch_to(self, branch: Branch, goal: Cell) -> Bool {
+  @can_follow(branch.at, branch.way)
+    and branch.way.last() == goal
+    and search.has_no_repeats(branch.way)
+}
+
+proof fn total_splits(board: Board, cells: [Cell], at: Int) {
+  require 0 <= at < cells.size
+  claim board.total(cells) == board.total(cells[..at + 1]) + board.total(cells[at..])
+
+  if at < cells.size - 1 { total_splits(board, cells[..cells.size - 1], at) }
+}
+
+proof fn splice(board: Board, cells: [Cell], at: Int, way: [Cell]) {
+  require 0 <= at < cells.size, board.is_chain(cells), board.is_chain(way), way[0] == cells[at]
+  claim board.is_chain(cells[..at] + way)
+  claim board.total(cells[..at] + way) == board.total(cells[..at + 1]) + board.total(way)
+
+  spec joined = cells[..at] + way
+  prove joined[..at + 1] == cells[..at + 1] and joined[at..] == way
+  total_splits(board, joined, at)
+}
+
+proof fn splice_keeps_legs(cells: [Cell], pins: [Size], at: Int, way: [Cell]) {
+  require (pins.last() else 0) <= at < cells.size, way.size > 0, way[0] == cells[at]
+  require repeats_only_across_pins(cells, pins), search.has_no_repeats(way)
+  require every i in 1..way.size { not cells[(pins.last() else 0)..at + 1].has(way[i]) }
+  claim repeats_only_across_pins(cells[..at] + way, pins)
+}
+
+proof fn loop_can_go(board: Board, cells: [Cell], leaves: Int, rejoins: Int) {
+  require 0 <= leaves <= rejoins < cells.size, cells[leaves] == cells[rejoins]
+  require board.is_chain(cells)
+  claim board.is_chain(cells[..leaves] + cells[rejoins..])
+  claim board.total(cells[..leaves] + cells[rejoins..]) <= board.total(cells)
+
+  splice(board, cells, leaves, cells[rejoins..])
+  total_splits(board, cells, rejoins)
+  total_splits(board, cells[..rejoins + 1], leaves)
+}
+
+proof fn joined_leg_has_no_repeats(cells: [Cell], pins: [Size], leaves: Int, rejoins: Int) {
+  require pins.size > 0, repeats_only_across_pins(cells, pins)
+
+  spec earlier = pins[..pins.size - 1]
+  spec anchor = earlier.last() else 0
+  spec pin = pins[pins.size - 1]
+
+  require anchor <= leaves <= pin <= rejoins < cells.size, cells[leaves] == cells[rejoins]
+  require every other in earlier { other <= anchor }
+  require every i in anchor..leaves { not cells[pin..].has(cells[i]) }
+
+  claim repeats_only_across_pins(cells[..leaves] + cells[rejoins..], earlier)
+}
