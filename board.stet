@@ -77,6 +77,8 @@ internal fn Board.cost_along(self, chain: [Cell]) -> Cost {
 
 // Returns an amount that no way between two cells can cost less than.
 internal fn Board.least_cost_between(self, a: Cell, b: Cell) -> i128 {
+  claim result == @estimate(a, b)
+
   i128(@least_cost) * grid.distance(@layout, a, b)
 }
 
@@ -97,4 +99,18 @@ pub spec fn Board.total(self, cells: [Cell]) -> Int {
 
   if cells.size <= 1 { return 0 }
   @total(cells[..cells.size - 1]) + @price(cells[cells.size - 1])
+}
+
+pub spec fn Board.estimate(self, a: Cell, b: Cell) -> Int {
+  claim result >= 0 and (a != b or result == 0)
+
+  @least_cost * grid.steps_between(@layout, a, b)
+}
+
+pub proof fn a_step_costs_what_it_gains(board: Board, from: Cell, to: Cell, goal: Cell) {
+  require grid.are_adjacent(board.layout, from, to), board.cost(to) is not none
+  claim board.estimate(from, goal) <= board.price(to) + board.estimate(to, goal)
+
+  grid.a_step_gains_at_most_one(board.layout, from, to, goal)
+  prove board.least_cost <= board.price(to)
 }

@@ -51,7 +51,7 @@ pub fn next_cell(layout: Layout, cell: Cell, direction: Direction) -> Cell {
 }
 
 pub fn neighbors(layout: Layout, cell: Cell) -> List<Cell> {
-  claim every other in result { are_adjacent(layout, cell, other) }
+  claim every other: Cell { result.has(other) == are_adjacent(layout, cell, other) }
 
   var found = List<Cell>()
   found.reserve(6)
@@ -75,6 +75,8 @@ pub fn is_pushed(layout: Layout, cell: Cell) -> Bool {
 
 // Returns the number of steps between two cells, if nothing is in the way.
 pub fn distance(layout: Layout, a: Cell, b: Cell) -> Int {
+  claim result == steps_between(layout, a, b)
+
   (q, r) = offset_between(layout, a, b)
   if layout is :square { q.abs() + r.abs() } else { max(max(q.abs(), r.abs()), (q + r).abs()) }
 }
@@ -117,4 +119,28 @@ pub spec fn are_adjacent(layout: Layout, a: Cell, b: Cell) -> Bool {
 spec fn hexagons_touch(place_a: Int, line_a: Int, place_b: Int, line_b: Int) -> Bool {
   half_cells = (2 * place_a + line_a.floor_mod(2) - 2 * place_b - line_b.floor_mod(2)).abs()
   (line_a == line_b and half_cells == 2) or ((line_a - line_b).abs() == 1 and half_cells == 1)
+}
+
+// What `distance` returns, in arithmetic that can't overflow.
+pub spec fn steps_between(layout: Layout, a: Cell, b: Cell) -> Int {
+  claim result >= 0 and (a != b or result == 0)
+
+  match layout {
+    :square => (a.x - b.x).abs() + (a.y - b.y).abs()
+    :hex_odd_rows => hexagon_steps(a.x, a.y, b.x, b.y)
+    :hex_even_rows => hexagon_steps(a.x, a.y + 1, b.x, b.y + 1)
+    :hex_odd_columns => hexagon_steps(a.y, a.x, b.y, b.x)
+    :hex_even_columns => hexagon_steps(a.y, a.x + 1, b.y, b.x + 1)
+  }
+}
+
+spec fn hexagon_steps(place_a: Int, line_a: Int, place_b: Int, line_b: Int) -> Int {
+  along = (place_b - line_b.floor_div(2)) - (place_a - line_a.floor_div(2))
+  across = line_b - line_a
+  max(max(along.abs(), across.abs()), (along + across).abs())
+}
+
+pub proof fn a_step_gains_at_most_one(layout: Layout, from: Cell, to: Cell, goal: Cell) {
+  require are_adjacent(layout, from, to)
+  claim steps_between(layout, from, goal) <= steps_between(layout, to, goal) + 1
 }

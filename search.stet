@@ -5,7 +5,7 @@
 // looks at, and not on the size of the board.
 part proofs/search
 
-import ./board { Board, Cost }
+import ./board { Board, Cost, a_step_costs_what_it_gains }
 import ./grid { Cell }
 
 // The best way to a cell that has been found so far.
@@ -47,9 +47,24 @@ pub fn cheapest_way(board: Board, leg: [Cell], allowance: Cost, goal: Cell) -> L
     is_way(board, leg, allowance, way) and way[way.size - 1] == goal and has_no_repeats(way)
   }
 
+  claim if result is none {
+    every way: List<Cell> {
+      not (is_way(board, leg, allowance, way) and way.last() == goal)
+    }
+  }
+
   search = Search(board, leg, allowance, goal)
   marks = search.explore()
-  if not marks.has(goal) { return none }
+  if not marks.has(goal) {
+    prove every way: List<Cell> {
+      if is_way(board, leg, allowance, way) { way.last() != goal }
+    } by {
+      no_way_is_missed(search, marks, way)
+    }
+
+    return none
+  }
+
   way = search.way_to(marks, goal)
   proof marks_lead_to_a_way(search, marks, way)
   way
@@ -71,13 +86,15 @@ pub fn costs_within(board: Board, leg: [Cell], allowance: Cost, spent: Cost) -> 
 // Marks cells until it has the best way to the goal, or there are no more that it can afford.
 fn Search.explore(self) -> Map<Cell, Mark> {
   claim @are_sound(result)
+  claim (@goal is some(goal) and result.has(goal)) or @are_complete(result)
 
   var marks = Map<Cell, Mark>(), leads = Heap<Lead>()
   marks[@start] = Mark { cost: 0, steps: 0, previous: @start }
   leads.push(@lead_at(@start, marks[@start]), comes_first)
 
   while leads.pop(comes_first) is some(lead) {
-    invariant @are_sound(marks)
+    invariant @are_sound(marks) and are_marked(leads.items(), marks)
+    invariant every cell, mark in marks { @is_handled(marks, leads.items(), cell, mark.cost) }
 
     if lead.cell == @goal { break }
 
@@ -91,12 +108,22 @@ fn Search.explore(self) -> Map<Cell, Mark> {
 
 // Marks and queues each neighbor of a cell, if the way through that cell is its best so far.
 fn Search.expand(self, from: Cell, edit marks: Map<Cell, Mark>, edit leads: Heap<Lead>) {
-  proved require @are_sound(marks)
-  claim @are_sound(marks)
+  proved require @are_sound(marks) and are_marked(leads.items(), marks)
+  proved require every cell, mark in marks {
+    cell == from or @is_handled(marks, leads.items(), cell, mark.cost)
+  }
+
+  claim @are_sound(marks) and are_marked(leads.items(), marks)
+  claim every cell, mark in marks { @is_handled(marks, leads.items(), cell, mark.cost) }
 
   here = marks[from]
-  for cell in grid.neighbors(@board.layout, from) {
-    invariant @are_sound(marks) and marks.get(from) == here
+  neighbors = grid.neighbors(@board.layout, from)
+  for at, cell in neighbors {
+    invariant @are_sound(marks) and are_marked(leads.items(), marks) and marks.get(from) == here
+    invariant every done in neighbors[..at] { @is_covered(marks, here.cost, done) }
+    invariant every other, mark in marks {
+      other == from or @is_handled(marks, leads.items(), other, mark.cost)
+    }
 
     price = @board.cost(cell) else continue
     if price > @allowance - here.cost { continue }
@@ -114,6 +141,8 @@ fn is_better(a: Mark, b: Mark) -> Bool {
 }
 
 fn Search.least_cost_left(self, cell: Cell) -> i128 {
+  claim result == @estimate(cell)
+
   @board.least_cost_between(cell, @goal else return 0)
 }
 

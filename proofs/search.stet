@@ -37,3 +37,60 @@ proof fn marks_lead_to_a_way(search: Search, marks: Map<Cell, Mark>, way: [Cell]
 
   if way.size > 1 { marks_lead_to_a_way(search, marks, way[..way.size - 1]) }
 }
+
+spec fn Search.estimate(self, cell: Cell) -> Int {
+  if @goal is some(goal) { @board.estimate(cell, goal) } else { 0 }
+}
+
+// If a step into a cell is worth taking once `spent` is gone, then its mark is at least that good.
+spec fn Search.is_covered(self, marks: Map<Cell, Mark>, spent: Int, cell: Cell) -> Bool {
+  cost = spent + @board.price(cell)
+  @board.cost(cell) is none
+    or @taken.has(cell)
+    or cost + @estimate(cell) > @allowance
+    or (marks.get(cell) is some(mark) and mark.cost <= cost)
+}
+
+spec fn Search.is_expanded(self, marks: Map<Cell, Mark>, cell: Cell, cost: Int) -> Bool {
+  every next: Cell {
+    if grid.are_adjacent(@board.layout, cell, next) { @is_covered(marks, cost, next) }
+  }
+}
+
+// A marked cell has been expanded at its present cost, or is waiting to be.
+spec fn Search.is_handled(
+  self,
+  marks: Map<Cell, Mark>,
+  leads: [Lead],
+  cell: Cell,
+  cost: Int,
+) -> Bool {
+  @is_expanded(marks, cell, cost) or any lead in leads { lead.cell == cell and lead.cost == cost }
+}
+
+spec fn are_marked(leads: [Lead], marks: Map<Cell, Mark>) -> Bool {
+  every lead in leads { marks.has(lead.cell) }
+}
+
+spec fn Search.are_complete(self, marks: Map<Cell, Mark>) -> Bool {
+  every cell, mark in marks { @is_expanded(marks, cell, mark.cost) }
+}
+
+// Once the queue is empty, the marks are as good as any way that could go on to the goal.
+proof fn no_way_is_missed(search: Search, marks: Map<Cell, Mark>, way: [Cell]) {
+  require search.are_sound(marks), search.are_complete(marks)
+  require search.board.is_chain(way), way[0] == search.start
+  require every i in 1..way.size { not search.taken.has(way[i]) }
+
+  spec end = way[way.size - 1]
+  claim if search.board.total(way) + search.estimate(end) <= search.allowance {
+    marks.get(end) is some(mark) and mark.cost <= search.board.total(way)
+  }
+
+  if way.size > 1 {
+    no_way_is_missed(search, marks, way[..way.size - 1])
+    if search.goal is some(goal) {
+      a_step_costs_what_it_gains(search.board, way[way.size - 2], end, goal)
+    }
+  }
+}
