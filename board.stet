@@ -14,6 +14,7 @@ pub type Board {
   // No cell costs less than this, which lets a search skip the ways that can't be afforded.
   least_cost: Cost,
 }
+  claim @rows.size == @height and every row in @rows { row.size == @width }
   claim every row in @rows {
     every cell_cost in row {
       if cell_cost is some(cost) { @least_cost <= cost }

@@ -80,6 +80,27 @@ fn Route.anchor(self) -> Size { @pins.last() else 0 }
 
 // Moves the pointer to a cell, however far away, and makes the route end there if it can.
 pub fn Route.point_at(edit self, cell: Cell) -> ignorable Outcome {
+  spec before = old self
+
+  // Nothing up to the last pin changes.
+  claim @pins == before.pins and before.cells[..before.anchor() + 1].is_prefix_of(@cells)
+
+  // Moving back onto the unpinned part cuts the route off there.
+  claim every at in before.anchor()..before.cells.size {
+    if before.cells[at] == cell { @cells == before.cells[..at + 1] }
+  }
+
+  // If any beginning of the route can reach the cell, then the route does, and keeps that
+  // beginning.
+  claim every at in 0..before.cells.size {
+    if before.can_reach(at, cell) {
+      @end() == cell and before.cells[..at + 1].is_prefix_of(@cells)
+    }
+  }
+
+  claim @end() == cell or @cells == before.cells
+  claim (@end() == cell) == (result is :unchanged | :extended | :shortened | :rerouted)
+
   if not @board.has(cell) { return :off_board }
   @pointer = cell
   if @board.cost(cell) is none { return :impassable }
@@ -116,6 +137,9 @@ pub fn Route.press(edit self, key: Direction) -> ignorable Outcome {
 // Makes the route's end a waypoint, so that the pointer can't change the route up to there. Returns
 // false, and does nothing, if the route ends at its start or at a pin.
 pub fn Route.pin(edit self) -> ignorable Bool {
+  claim @cells == old @cells and result == (@cells.size - 1 > (old self).anchor())
+  claim @pins == if result { old @pins + [@cells.size - 1] } else { old @pins }
+
   last = @cells.size - 1
   if last == @anchor() { return false }
   @pins.push(last)
@@ -125,6 +149,10 @@ pub fn Route.pin(edit self) -> ignorable Bool {
 // Removes the last pin, or returns false if there's none. The route is kept, apart from any loop
 // that only the pin allowed, and then follows the pointer with its new freedom.
 pub fn Route.unpin(edit self) -> ignorable Bool {
+  claim result == (old @pins.size > 0) and @pins == (old @pins)[..max(old @pins.size - 1, 0)]
+  claim (old @cells)[..@anchor() + 1].is_prefix_of(@cells)
+  claim @end() == (old self).end() or @end() == old @pointer
+
   if @pins.is_empty() { return false }
   @join_last_legs()
   @point_at(@pointer)
@@ -181,7 +209,11 @@ data Branch { at: Size, way: List<Cell> }
 
 // Finds the longest beginning of the route that can still reach a goal that isn't on its last leg.
 fn Route.last_branch_to(self, goal: Cell) -> Branch? {
-  claim if result is some(branch) { @is_branch_to(branch, goal) }
+  claim if result is some(branch) {
+    @is_branch_to(branch, goal) and @none_reach(branch.at + 1, goal)
+  }
+
+  claim if result is none { @none_reach(@anchor(), goal) }
 
   last = @cells.size - 1
   if @way_from(last, goal) is some(way) { return Branch { at: last, way } }
@@ -191,7 +223,7 @@ fn Route.last_branch_to(self, goal: Cell) -> Branch? {
   // binary search finds the longest.
   var best = Branch { at: @anchor(), way: try @way_from(@anchor(), goal) }, too_far = last
   while too_far - best.at > 1 {
-    invariant @is_branch_to(best, goal) and best.at < too_far <= last
+    invariant @is_branch_to(best, goal) and @none_reach(too_far, goal) and best.at < too_far <= last
 
     middle = best.at + (too_far - best.at) / 2
     match @way_from(middle, goal) {
@@ -210,8 +242,12 @@ fn Route.way_from(self, at: Size, goal: Cell) -> List<Cell>? {
     @can_follow(at, way) and way[way.size - 1] == goal and search.has_no_repeats(way)
   }
 
+  claim if result is none { @none_reach(at, goal) }
+
   allowance = @budget - @board.cost_along(@cells[..at + 1])
-  search.cheapest_way(@board, @cells[@anchor()..at + 1], allowance, goal)
+  way = search.cheapest_way(@board, @cells[@anchor()..at + 1], allowance, goal)
+  proof later_beginnings_reach_less(self, at, goal)
+  way
 }
 
 // Claims are written in these terms.
@@ -226,6 +262,11 @@ pub spec fn Route.can_follow(self, at: Int, way: [Cell]) -> Bool {
       @budget - @board.total(@cells[..at + 1]),
       way,
     )
+}
+
+// Whether the route's cells up to `at` can be continued to a goal, by any way at all.
+pub spec fn Route.can_reach(self, at: Int, goal: Cell) -> Bool {
+  any way: search.Way { @can_follow(at, way.cells) and way.cells.last() == goal }
 }
 
 // Whether there's a pin between every two visits to one cell.

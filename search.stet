@@ -48,18 +48,18 @@ pub fn cheapest_way(board: Board, leg: [Cell], allowance: Cost, goal: Cell) -> L
   }
 
   claim if result is none {
-    every way: List<Cell> {
-      not (is_way(board, leg, allowance, way) and way.last() == goal)
+    every way: Way {
+      not (is_way(board, leg, allowance, way.cells) and way.cells.last() == goal)
     }
   }
 
   search = Search(board, leg, allowance, goal)
   marks = search.explore()
   if not marks.has(goal) {
-    prove every way: List<Cell> {
-      if is_way(board, leg, allowance, way) { way.last() != goal }
+    prove every way: Way {
+      if is_way(board, leg, allowance, way.cells) { way.cells.last() != goal }
     } by {
-      no_way_is_missed(search, marks, way)
+      no_way_is_missed(search, marks, way.cells)
     }
 
     return none
@@ -178,6 +178,9 @@ fn Search.way_to(self, marks: Map<Cell, Mark>, end: Cell) -> List<Cell> {
 
   backward.reversed()
 }
+
+// A list of cells of any length, for claims about all ways.
+pub spec data Way { cells: List<Cell> }
 
 // Whether a chain goes on from the end of a leg within an allowance, and doesn't enter the leg.
 pub spec fn is_way(board: Board, leg: [Cell], allowance: Int, way: [Cell]) -> Bool {

@@ -54,3 +54,36 @@ proof fn joined_leg_has_no_repeats(cells: [Cell], pins: [Size], leaves: Int, rej
 
   claim repeats_only_across_pins(cells[..leaves] + cells[rejoins..], earlier)
 }
+
+spec fn Route.none_reach(self, from: Int, goal: Cell) -> Bool {
+  every at in from..@cells.size { not @can_reach(at, goal) }
+}
+
+// An earlier cell can follow the route to a later one, and then take that cell's way.
+proof fn can_branch_earlier(route: Route, early: Int, late: Int, way: [Cell]) {
+  require route.anchor() <= early <= late, route.can_follow(late, way)
+
+  spec longer = route.cells[early..late] + way
+  claim route.can_follow(early, longer)
+  claim route.can_reach(early, way[way.size - 1])
+
+  splice(route.board, route.cells[early..late + 1], late - early, way)
+  total_splits(route.board, route.cells[..late + 1], early)
+  prove every i in 1..longer.size { not route.cells[route.anchor()..early + 1].has(longer[i]) }
+  prove route.can_follow(early, search.Way { cells: longer }.cells)
+}
+
+proof fn later_beginnings_reach_less(route: Route, early: Int, goal: Cell) {
+  require route.anchor() <= early
+  claim route.can_reach(early, goal) or route.none_reach(early, goal)
+
+  prove every late in early..route.cells.size {
+    every way: search.Way {
+      if route.can_follow(late, way.cells) and way.cells.last() == goal {
+        route.can_reach(early, goal)
+      }
+    }
+  } by {
+    can_branch_earlier(route, early, late, way.cells)
+  }
+}
