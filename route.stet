@@ -188,6 +188,12 @@ pub fn Route.reset(edit self) {
 // Returns the cells that the route can still go on to from its end, with the budget that's left.
 // Each has the cost that the whole route would have, if that cell were pointed at next.
 pub fn Route.reachable(self) -> Map<Cell, Cost> {
+  claim every cell: Cell {
+    result.has(cell) == (cell != @end() and @can_reach(@cells.size - 1, cell))
+  }
+
+  claim every cell, cost in result { @is_least_cost(@cells.size - 1, cell, cost) }
+
   var costs = @costs_from(@cells.size - 1)
   _ = costs.swap_remove(@end())
   costs
@@ -195,10 +201,17 @@ pub fn Route.reachable(self) -> Map<Cell, Cost> {
 
 // Returns all the cells that the route can follow the pointer to, even if that takes a cut or a
 // reroute. Each has the least that a route through the pins can cost. Only the pins change this.
-pub fn Route.range(self) -> Map<Cell, Cost> { @costs_from(@anchor()) }
+pub fn Route.range(self) -> Map<Cell, Cost> {
+  claim every cell: Cell { result.has(cell) == @can_reach(@anchor(), cell) }
+  claim every cell, cost in result { @is_least_cost(@anchor(), cell, cost) }
+
+  @costs_from(@anchor())
+}
 
 fn Route.costs_from(self, at: Size) -> Map<Cell, Cost> {
-  require at < @cells.size
+  require @anchor() <= at < @cells.size
+  claim every cell: Cell { result.has(cell) == @can_reach(at, cell) }
+  claim every cell, cost in result { @is_least_cost(at, cell, cost) }
 
   spent = @board.cost_along(@cells[..at + 1])
   search.costs_within(@board, @cells[@anchor()..at + 1], @budget - spent, spent)
@@ -267,6 +280,21 @@ pub spec fn Route.can_follow(self, at: Int, way: [Cell]) -> Bool {
 // Whether the route's cells up to `at` can be continued to a goal, by any way at all.
 pub spec fn Route.can_reach(self, at: Int, goal: Cell) -> Bool {
   any way: search.Way { @can_follow(at, way.cells) and way.cells.last() == goal }
+}
+
+// Whether this is the least that the route can cost, if it's continued from `at` to a goal.
+pub spec fn Route.is_least_cost(self, at: Int, goal: Cell, cost: Int) -> Bool {
+  require 0 <= at < @cells.size
+
+  onward = cost - @board.total(@cells[..at + 1])
+  (any way: search.Way {
+    @can_follow(at, way.cells) and way.cells.last() == goal and @board.total(way.cells) == onward
+  })
+    and every way: search.Way {
+      if @can_follow(at, way.cells) and way.cells.last() == goal {
+        onward <= @board.total(way.cells)
+      }
+    }
 }
 
 // Whether there's a pin between every two visits to one cell.

@@ -74,9 +74,51 @@ pub fn cheapest_way(board: Board, leg: [Cell], allowance: Cost, goal: Cell) -> L
 // added to `spent`.
 pub fn costs_within(board: Board, leg: [Cell], allowance: Cost, spent: Cost) -> Map<Cell, Cost> {
   require leg.size > 0
+  proved require board.is_chain(leg)
+  claim every way: Way {
+    if is_way(board, leg, allowance, way.cells) {
+      result.get(way.cells[way.cells.size - 1]) is some(cost)
+        and cost <= spent + board.total(way.cells)
+    }
+  }
+
+  claim every cell, cost in result {
+    any way: Way {
+      is_way(board, leg, allowance, way.cells)
+        and way.cells.last() == cell
+        and spent + board.total(way.cells) <= cost
+    }
+  }
+
+  search = Search(board, leg, allowance, none)
+  marks = search.explore()
+  prove every way: Way {
+    if is_way(board, leg, allowance, way.cells) {
+      marks.get(way.cells[way.cells.size - 1]) is some(mark) and mark.cost <= board.total(way.cells)
+    }
+  } by {
+    no_way_is_missed(search, marks, way.cells)
+  }
+
+  prove every cell, mark in marks {
+    spec way = Way { cells: search.marked_way(marks, cell) }
+    is_way(board, leg, allowance, way.cells)
+      and way.cells.last() == cell
+      and board.total(way.cells) <= mark.cost
+  } by {
+    marks_lead_to_a_way(search, marks, search.marked_way(marks, cell))
+  }
 
   var costs = Map<Cell, Cost>()
-  for cell, mark in Search(board, leg, allowance, none).explore() {
+  for cell, mark in marks {
+    invariant every other: Cell {
+      if marks.has(other) and not _rest.has(other) {
+        costs.get(other) is some(cost) and cost == spent + marks[other].cost
+      } else {
+        not costs.has(other)
+      }
+    }
+
     costs[cell] = spent + mark.cost
   }
 

@@ -26,6 +26,15 @@ spec fn Search.follows(self, marks: Map<Cell, Mark>, way: [Cell]) -> Bool {
     and every i in 1..way.size { way[i] != @start and marks[way[i]].previous == way[i - 1] }
 }
 
+// The way that `way_to` would return.
+spec fn Search.marked_way(self, marks: Map<Cell, Mark>, end: Cell) -> [Cell] {
+  require @are_sound(marks), marks.has(end)
+  decreases (marks[end].cost, marks[end].steps)
+  claim @follows(marks, result) and result[0] == @start and result[result.size - 1] == end
+
+  if end == @start { [end] } else { @marked_way(marks, marks[end].previous) + [end] }
+}
+
 // The marks get worse all along a way, so it can't come back to a cell.
 proof fn marks_lead_to_a_way(search: Search, marks: Map<Cell, Mark>, way: [Cell]) {
   require search.are_sound(marks), search.follows(marks, way), way[0] == search.start
