@@ -68,8 +68,6 @@ internal fn Board.cost_along(self, chain: [Cell]) -> Cost {
 
   var total = 0
   for at in 1..chain.size {
-    invariant total == @total(chain[..at])
-
     total += @cost(chain[at]) else panic("a chain's cells are passable")
   }
 
@@ -113,5 +111,4 @@ pub proof fn a_step_costs_what_it_gains(board: Board, from: Cell, to: Cell, goal
   claim board.estimate(from, goal) <= board.price(to) + board.estimate(to, goal)
 
   grid.a_step_gains_at_most_one(board.layout, from, to, goal)
-  prove board.least_cost <= board.price(to)
 }

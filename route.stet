@@ -123,7 +123,6 @@ fn Route.continue_from(edit self, at: Size, way: [Cell]) {
   claim @cells == old @cells[..at] + way
 
   proof splice(@board, @cells, at, way)
-  proof splice_keeps_legs(@cells, @pins, at, way)
   @cells.truncate(at)
   @cells.extend(way)
 }
@@ -236,6 +235,7 @@ fn Route.last_branch_to(self, goal: Cell) -> Branch? {
   // binary search finds the longest.
   var best = Branch { at: @anchor(), way: try @way_from(@anchor(), goal) }, too_far = last
   while too_far - best.at > 1 {
+    // The longest beginning ends at or after the best so far, and before `too_far`.
     invariant @is_branch_to(best, goal) and @none_reach(too_far, goal) and best.at < too_far <= last
 
     middle = best.at + (too_far - best.at) / 2

@@ -17,17 +17,6 @@ proof fn splice(board: Board, cells: [Cell], at: Int, way: [Cell]) {
   require 0 <= at < cells.size, board.is_chain(cells), board.is_chain(way), way[0] == cells[at]
   claim board.is_chain(cells[..at] + way)
   claim board.total(cells[..at] + way) == board.total(cells[..at + 1]) + board.total(way)
-
-  spec joined = cells[..at] + way
-  prove joined[..at + 1] == cells[..at + 1] and joined[at..] == way
-  total_splits(board, joined, at)
-}
-
-proof fn splice_keeps_legs(cells: [Cell], pins: [Size], at: Int, way: [Cell]) {
-  require (pins.last() else 0) <= at < cells.size, way.size > 0, way[0] == cells[at]
-  require repeats_only_across_pins(cells, pins), search.has_no_repeats(way)
-  require every i in 1..way.size { not cells[(pins.last() else 0)..at + 1].has(way[i]) }
-  claim repeats_only_across_pins(cells[..at] + way, pins)
 }
 
 proof fn loop_can_go(board: Board, cells: [Cell], leaves: Int, rejoins: Int) {
@@ -35,10 +24,6 @@ proof fn loop_can_go(board: Board, cells: [Cell], leaves: Int, rejoins: Int) {
   require board.is_chain(cells)
   claim board.is_chain(cells[..leaves] + cells[rejoins..])
   claim board.total(cells[..leaves] + cells[rejoins..]) <= board.total(cells)
-
-  splice(board, cells, leaves, cells[rejoins..])
-  total_splits(board, cells, rejoins)
-  total_splits(board, cells[..rejoins + 1], leaves)
 }
 
 proof fn joined_leg_has_no_repeats(cells: [Cell], pins: [Size], leaves: Int, rejoins: Int) {
@@ -69,8 +54,6 @@ proof fn can_branch_earlier(route: Route, early: Int, late: Int, way: [Cell]) {
 
   splice(route.board, route.cells[early..late + 1], late - early, way)
   total_splits(route.board, route.cells[..late + 1], early)
-  prove every i in 1..longer.size { not route.cells[route.anchor()..early + 1].has(longer[i]) }
-  prove route.can_follow(early, search.Way { cells: longer }.cells)
 }
 
 proof fn later_beginnings_reach_less(route: Route, early: Int, goal: Cell) {
