@@ -165,15 +165,16 @@ fn Route.join_last_legs(edit self) {
   claim @pins == (old @pins)[..old @pins.size - 1] and @end() == (old self).end()
   claim (old @cells)[..@anchor() + 1].is_prefix_of(@cells)
 
-  spec pins_before = @pins
-  pin = @pins.pop() else panic("there's a pin")
-  later = Set.of(@cells[pin..])
-  anchor = @pins.last() else 0
-  leaves = anchor
-    + (@cells[anchor..].find_where(cell => later.has(cell)) else panic("both legs have the pin"))
+  pin = @anchor()
+  earlier_pin = @pins.get(@pins.size - 2) else 0
+  last_leg = Set.of(@cells[pin..])
+  offset = @cells[earlier_pin..].find_where(cell => last_leg.has(cell))
+  leaves = earlier_pin + (offset else panic("both legs have the pin"))
   rejoins = pin + (@cells[pin..].find(@cells[leaves]) else panic("it was found in the last leg"))
+
   proof loop_can_go(@board, @cells, leaves, rejoins)
-  proof joined_leg_has_no_repeats(@cells, pins_before, leaves, rejoins)
+  proof joined_leg_has_no_repeats(@cells, @pins, leaves, rejoins)
+  _ = @pins.pop()
   @cells.remove_range(leaves, rejoins)
 }
 
