@@ -21,3 +21,15 @@
 5. Moving back onto an unpinned part of the route cuts it off there.
 6. Nothing up to my last pin changes until I remove the pin.
 7. The arrow and the reachable cells that I'm shown agree with the route.
+
+## Other rules that a user would notice
+- Of equally cheap ways, the one with the fewest steps is added. On open ground it follows the
+  straight line to the pointer.
+- A detour that a reroute dropped doesn't come back when the pointer does.
+- The pointer may rest on a wall or out of reach, and arrow keys go on from there. It never leaves
+  the board: an event off the board changes nothing.
+- On squares, a slanting arrow moves the pointer across a corner, and the gap is bridged. On
+  hexagons, an arrow towards a corner goes to the neighbor in the same row or column.
+- `pin` pins the route's end even if the pointer is elsewhere. It does nothing at the start or twice
+  in one place, and returns false, as `unpin` does when there's no pin.
+- `reachable()` leaves out the route's end, and `range()` includes the last pin or the start.

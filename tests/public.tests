@@ -1,0 +1,28 @@
+// Uses the package as an importer does.
+import drawroute { BadStart, Board, Cell, Route }
+
+test "the README's example" {
+  wall = Cell { x: 2, y: 1 }
+  board = Board.new(:square, 5, 3, cell => if cell == wall { none } else { 1 })
+  var route = Route.new(board, Cell { x: 0, y: 0 }, 6)
+  expect route.press(:south) == :extended
+  expect route.point_at(Cell { x: 1, y: 2 }) == :extended
+  expect route.point_at(Cell { x: 4, y: 0 }) == :rerouted
+  expect "{route.cells}" == "[(0, 0), (0, 1), (1, 1), (1, 0), (2, 0), (3, 0), (4, 0)]"
+  expect route.cost() == 6 and route.reachable().is_empty()
+}
+
+test "a board with no cells has nowhere to start" {
+  board = Board.new(:square, each(0, 3), 0, _ => 1)
+  expect Route.new(board, Cell { x: 0, y: 0 }, 9) fails BadStart { .. }
+}
+
+test "the largest budget can be spent to the last unit" {
+  half = Int.max_value() / 2
+  board = Board.new(:square, 5, 1, cell => if cell.x < 3 { half } else { 1 })
+  var route = Route.new(board, Cell { x: 0, y: 0 }, Int.max_value())
+  expect route.reachable().size == 3
+  expect route.point_at(Cell { x: 3, y: 0 }) == :extended and route.budget_left() == 0
+  route.pin()
+  expect route.press(each(:east, :west)) == :out_of_reach and route.range().size == 1
+}
