@@ -23,6 +23,20 @@ test "a straight line of hexagons is straight, though its columns change unevenl
   ]
 }
 
+test "a piece is straight only between opposite sides" {
+  // Direction.all goes around the compass.
+  (entry, turn) = (each(0..8), each(0..8))
+  exit = (entry + turn) % 8
+  piece = Piece {
+    cell: at(0, 0),
+    entry: Direction.all[entry],
+    exit: Direction.all[exit],
+    is_pinned: true,
+  }
+
+  expect piece.shape() == if turn == 0 { :u_turn } else if turn == 4 { :straight } else { :bend }
+}
+
 test "a cell that's entered twice has two pieces, and only the pinned visit is marked" {
   expect described(:square, [at(0, 0), at(1, 0), at(2, 0), at(1, 0)], [1, 2])
     == ["tail - east", "straight west east pinned", "u_turn west west pinned", "head east -"]

@@ -1,3 +1,4 @@
+import ./grid { Layout }
 import ./helpers { at, board_of, listed }
 
 const field = ["11111", "11111", "11111"]
@@ -95,6 +96,19 @@ test "on hexagons in rows, the down arrow zigzags down one column" {
   route.press(:south)
   route.press(:south)
   expect listed(route.cells) == "2,0 2,1 2,2"
+}
+
+test "on hexagons, a slanting arrow crosses the side that it points at" {
+  (layout, cells) = each(
+    (Layout.hex_odd_rows, "0,0 0,1 1,2 1,1 2,0"),
+    (Layout.hex_even_rows, "0,0 1,1 1,2 2,1 2,0"),
+    (Layout.hex_odd_columns, "0,0 1,0 2,1 3,0 4,0"),
+    (Layout.hex_even_columns, "0,0 1,1 2,1 3,1 4,0"),
+  )
+
+  var route = Route.new(board_of(field, layout), at(0, 0), 4)
+  for key in [Direction.south_east, :south_east, :north_east, :north_east] { route.press(key) }
+  expect listed(route.cells) == cells
 }
 
 test "a reroute stops at the last pin" {

@@ -1,5 +1,5 @@
 // Compares the package with a slow model of the spec, which calls none of its code.
-import drawroute { Board, Cell, Cost, Direction, Layout, Outcome, Route }
+import drawroute { Board, Cell, Cost, Direction, Layout, Outcome, Route, Shape }
 import random
 
 type Model {
@@ -18,10 +18,10 @@ fn Model.position(self, cell: Cell) -> (F64, F64) {
   (x, y) = (F64(cell.x), F64(cell.y))
   match @layout {
     :square => (x, y)
-    :hex_odd_rows => (x + F64(cell.y % 2) / 2.0, y * 0.866)
-    :hex_even_rows => (x - F64(cell.y % 2) / 2.0, y * 0.866)
-    :hex_odd_columns => (x * 0.866, y + F64(cell.x % 2) / 2.0)
-    :hex_even_columns => (x * 0.866, y - F64(cell.x % 2) / 2.0)
+    :hex_odd_rows => (x + F64(cell.y.floor_mod(2)) / 2.0, y * 0.866)
+    :hex_even_rows => (x - F64(cell.y.floor_mod(2)) / 2.0, y * 0.866)
+    :hex_odd_columns => (x * 0.866, y + F64(cell.x.floor_mod(2)) / 2.0)
+    :hex_even_columns => (x * 0.866, y - F64(cell.x.floor_mod(2)) / 2.0)
   }
 }
 
@@ -38,6 +38,33 @@ fn Model.faces(self, cell: Cell, side: Direction?, other: Cell?) -> Bool {
   north_south = if other_y < y { "north" } else if other_y > y { "south" } else { "" }
   east_west = if other_x < x { "west" } else if other_x > x { "east" } else { "" }
   side?.name == "{north_south}_{east_west}".trim_chars("_")
+}
+
+// Returns the cell that an arrow key leads to from the pointer, even if it's off the board.
+fn Model.aim(self, key: Direction) -> Cell {
+  Cell { x, y } = @pointer
+  around = List.filled_by(9, i => Cell { x: x - 1 + i % 3, y: y - 1 + i / 3 })
+  neighbor = around.first_where(cell => @touch(@pointer, cell) and @faces(@pointer, key, cell))
+  if neighbor is some(cell) { return cell }
+
+  // The key points at a corner, so it counts rows and columns.
+  Cell {
+    x: x + Int(key.name.contains("east")) - Int(key.name.contains("west")),
+    y: y + Int(key.name.contains("south")) - Int(key.name.contains("north")),
+  }
+}
+
+// Returns the shape of the line that's drawn through one of the route's cells.
+fn Model.shape(self, at: Int) -> Shape {
+  if @cells.size == 1 { return :dot }
+  before = @cells.get(at - 1) else return :tail
+  after = @cells.get(at + 1) else return :head
+  if before == after { return :u_turn }
+
+  // Two steps take you 2 away only if they're in line. The widest bend takes you 1.73.
+  (ax, ay) = @position(before)
+  (bx, by) = @position(after)
+  if (ax - bx).hypot(ay - by) > 1.9 { :straight } else { :bend }
 }
 
 fn Model.cost(self, cells: [Cell]) -> Int { cells[1..].sum(cell => @costs[cell]) }
@@ -105,6 +132,12 @@ fn Model.unpin(edit self, actual: [Cell]) -> Bool {
   true
 }
 
+fn Model.reset(edit self) {
+  @pointer = @cells[0]
+  @cells = [@pointer]
+  @pins = []
+}
+
 fn Model.expect_matches(self, route: Route) {
   expect route.cells == @cells and route.cost() == @cost(@cells) and route.cost() <= @budget
   expect route.budget_left() == @budget - route.cost()
@@ -118,6 +151,7 @@ fn Model.expect_matches(self, route: Route) {
     expect @faces(piece.cell, piece.entry, @cells.get(i - 1))
     expect @faces(piece.cell, piece.exit, @cells.get(i + 1))
     expect piece.is_pinned == @pins.has(i) and (piece.is_pinned or piece.shape() is not :u_turn)
+    expect piece.shape() == @shape(i)
   }
 
   onward = @best_routes(@cells.size).filter((cell, _) => cell != route.end())
@@ -154,19 +188,28 @@ fn cell_near(cell: Cell, edit rng: random.Rng) -> Cell {
   }
 }
 
-// Takes random turns on a random board, and returns what each move of the pointer did.
+// Takes random turns on a random board, and returns what each `point_at` did.
 fn play(layout: Layout, seed: Int) -> List<Outcome> {
   var rng = random.new(seed), outcomes = List<Outcome>()
   var model = random_model(layout, edit rng)
   board = Board.new(layout, model.width, model.height, cell => model.costs.get(cell))
   var route = Route.new(board, model.cells[0], model.budget)
 
-  for _ in 0..40 {
-    match rng.below(12) {
-      0 => expect route.pin() == model.pin()
-      1 => {
+  for _ in 0..60 {
+    match rng.below(48) {
+      0..=3 => expect route.pin() == model.pin()
+      4..=7 => {
         was_pinned = route.unpin()
         expect was_pinned == model.unpin(route.cells)
+      }
+      8 => {
+        route.reset()
+        model.reset()
+      }
+      9..=20 => {
+        key = Direction.all[rng.below(8)]
+        outcome = route.press(key)
+        expect outcome == model.point_at(model.aim(key), route.cells)
       }
       else => {
         cell = cell_near(route.end(), edit rng)
