@@ -1,3 +1,4 @@
+import ./grid { Layout }
 import ./helpers { at, board_of, listed }
 
 fn way(board: Board, leg: [Cell], allowance: Cost, goal: Cell) -> Text {
@@ -20,6 +21,38 @@ test "on open ground a way follows the straight line" {
   cost: Cost = each(0, 1)
   board = Board.new(:square, 7, 4, _ => cost)
   expect way(board, [at(0, 0)], 99, at(6, 2)) == "0,0 1,0 2,0 2,1 3,1 4,1 5,1 5,2 6,2"
+}
+
+// How far a cell's center is drawn from the line through two others, times their distance.
+fn off_line(board: Board, from: Cell, to: Cell, cell: Cell) -> F64 {
+  (a, b, c) = (board.center(from), board.center(to), board.center(cell))
+  ((b.x - a.x) * (c.y - a.y) - (b.y - a.y) * (c.x - a.x)).abs()
+}
+
+test "on open ground of every layout, each step is as near to the drawn line as it could be" {
+  layout = each(Layout.all)
+
+  // Beyond a wall there may be cheaper ground, which makes the search look further around.
+  (ground, beyond): (Cost, Cost) = each((0, 0), (1, 1), (3, 1), (3, 0))
+  board = Board.new(layout, 10, 8, cell => match cell.x {
+    8 => none
+    9 => beyond
+    else => ground
+  })
+
+  cells = List.filled_by(64, i => at(i % 8, i / 8))
+  start = each(at(0, 0), at(3, 4), at(4, 3), at(7, 7))
+  for goal in cells {
+    found = cheapest_way(board, [start], 99, goal) else panic("the ground is open")
+    length = grid.distance(layout, start, goal)
+    expect found.size == length + 1
+
+    for rival in cells {
+      step = grid.distance(layout, start, rival)
+      if step + grid.distance(layout, rival, goal) > length { continue }
+      expect off_line(board, start, goal, found[step]) < off_line(board, start, goal, rival) + 1e-9
+    }
+  }
 }
 
 test "hexagons have slanting steps" {
