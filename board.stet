@@ -23,6 +23,15 @@ pub type Board {
 
 // Asks cost_of what each cell costs to enter. It returns none for one that's impassable.
 pub fn Board.new(layout: Layout, width: Size, height: Size, cost_of: fn(Cell) -> Cost?) -> Board {
+  claim result.layout == layout and result.width == width and result.height == height
+  claim every cell: Cell {
+    if 0 <= cell.x < width and 0 <= cell.y < height {
+      result.has(cell) and result.cost(cell) == cost_of(cell)
+    } else {
+      not result.has(cell) and result.cost(cell) is none
+    }
+  }
+
   rows = List.filled_by(height, y => List.filled_by(width, x => cost_of(Cell { x, y })))
   Board { layout, width, height, least_cost: least_cost_in(rows), rows: Frozen.of(rows) }
 }

@@ -7,6 +7,17 @@ test "a board has the costs that it was given" {
   expect board.has(at(2, 0)) and board.cost(at(2, 0)) is none
 }
 
+test "each cell's cost is asked for once, and kept" {
+  var asked = List<Cell>()
+  board = Board.new(:square, 3, 2, cell => {
+    asked.push(cell)
+    asked.size
+  })
+
+  expect asked.size == 6 and Set.of(asked).size == 6
+  for i, cell in asked { expect board.cost(cell) == i + 1 }
+}
+
 test "a cell off the board is impassable" {
   board = board_of(["111", "111"])
   cell = each(at(-1, 1), at(3, 0), at(0, -1), at(0, 2), at(Int.max_value(), Int.min_value()))
