@@ -23,6 +23,7 @@ pub type Route {
     0 < pin < @cells.size and every j in 0..i { @pins[j] < pin }
   }
   claim repeats_only_across_pins(@cells, @pins)
+  claim @board.has(@pointer)
   claim every method {
     @cells[0] == old @cells[0] and @budget == old @budget and identical(@board, old @board)
   }
@@ -61,7 +62,11 @@ pub fn Route.new(take board: Board, start: Cell, budget: Cost) -> Route fails Ba
   Route { board, budget, cells: [start], pins: [], pointer: start }
 }
 
-pub fn Route.end(self) -> Cell { @cells[@cells.size - 1] }
+pub fn Route.end(self) -> Cell {
+  claim @cells.last() == result
+
+  @cells[@cells.size - 1]
+}
 
 // The starting cell is free, and every other is paid for as it's entered.
 pub fn Route.cost(self) -> Cost {
@@ -70,13 +75,21 @@ pub fn Route.cost(self) -> Cost {
   @board.cost_along(@cells)
 }
 
-pub fn Route.budget_left(self) -> Cost { @budget - @cost() }
+pub fn Route.budget_left(self) -> Cost {
+  claim @board.total(@cells) + result == @budget
+
+  @budget - @cost()
+}
 
 // Returns the arrow's pieces, one for each of the route's cells.
 pub fn Route.pieces(self) -> List<Piece> { arrow.pieces(@board.layout, @cells, @pins) }
 
 // Returns the position in `cells` where the last leg begins.
-fn Route.anchor(self) -> Size { @pins.last() else 0 }
+fn Route.anchor(self) -> Size {
+  claim (result == 0 or @pins.has(result)) and every pin in @pins { pin <= result }
+
+  @pins.last() else 0
+}
 
 // Moves the pointer to a cell, however far away, and makes the route end there if it can.
 pub fn Route.point_at(edit self, cell: Cell) -> ignorable Outcome {
@@ -100,6 +113,18 @@ pub fn Route.point_at(edit self, cell: Cell) -> ignorable Outcome {
 
   claim @end() == cell or @cells == before.cells
   claim (@end() == cell) == (result is :unchanged | :extended | :shortened | :rerouted)
+  claim @pointer == if @board.has(cell) { cell } else { before.pointer }
+
+  // The outcome says what became of the route, or else why nothing did.
+  claim match result {
+    :unchanged => @cells == before.cells
+    :extended => before.cells.is_prefix_of(@cells) and @cells.size > before.cells.size
+    :shortened => @cells.is_prefix_of(before.cells) and @cells.size < before.cells.size
+    :rerouted => not before.cells.is_prefix_of(@cells) and not @cells.is_prefix_of(before.cells)
+    :out_of_reach => @board.cost(cell) is not none
+    :impassable => @board.has(cell) and @board.cost(cell) is none
+    :off_board => not @board.has(cell)
+  }
 
   if not @board.has(cell) { return :off_board }
   @pointer = cell
@@ -113,6 +138,7 @@ pub fn Route.point_at(edit self, cell: Cell) -> ignorable Outcome {
   }
 
   Branch { at, way } = @last_branch_to(cell) else return :out_of_reach
+  proof branch_leaves_at_once(self, at, way)
   @continue_from(at, way)
   if at == last { :extended } else { :rerouted }
 }
@@ -138,6 +164,7 @@ pub fn Route.press(edit self, key: Direction) -> ignorable Outcome {
 pub fn Route.pin(edit self) -> ignorable Bool {
   claim @cells == old @cells and result == (@cells.size - 1 > (old self).anchor())
   claim @pins == if result { old @pins + [@cells.size - 1] } else { old @pins }
+  claim @pointer == old @pointer
 
   last = @cells.size - 1
   if last == @anchor() { return false }
@@ -180,6 +207,8 @@ fn Route.join_last_legs(edit self) {
 
 // Starts again, with no pins and the pointer on the starting cell.
 pub fn Route.reset(edit self) {
+  claim @cells == [old @cells[0]] and @pins.is_empty() and @pointer == old @cells[0]
+
   @pins.clear()
   @cells.truncate(1)
   @pointer = @cells[0]

@@ -70,3 +70,16 @@ proof fn later_beginnings_reach_less(route: Route, early: Int, goal: Cell) {
     can_branch_earlier(route, early, late, way.cells)
   }
 }
+
+// A way that began with the route's own next step could have left from that cell instead.
+proof fn branch_leaves_at_once(route: Route, at: Int, way: [Cell]) {
+  require route.can_follow(at, way), search.has_no_repeats(way)
+  claim if way.size > 1 and at + 1 < route.cells.size and way[1] == route.cells[at + 1] {
+    route.can_reach(at + 1, way[way.size - 1])
+  }
+
+  if way.size > 1 and at + 1 < route.cells.size and way[1] == route.cells[at + 1] {
+    total_splits(route.board, way, 1)
+    prove route.can_follow(at + 1, way[1..])
+  }
+}
