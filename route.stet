@@ -111,6 +111,13 @@ pub fn Route.point_at(edit self, cell: Cell) -> ignorable Outcome {
     }
   }
 
+  // After the longest such beginning comes the cheapest way, and of those the shortest.
+  claim every at in 0..before.cells.size {
+    if before.can_reach(at, cell) and before.none_reach(at + 1, cell) {
+      at < @cells.size and before.is_best_way(at, @cells[at..])
+    }
+  }
+
   claim @end() == cell or @cells == before.cells
   claim (@end() == cell) == (result is :unchanged | :extended | :shortened | :rerouted)
   claim @pointer == if @board.has(cell) { cell } else { before.pointer }
@@ -282,7 +289,7 @@ fn Route.last_branch_to(self, goal: Cell) -> Branch? {
 fn Route.way_from(self, at: Size, goal: Cell) -> List<Cell>? {
   require @anchor() <= at < @cells.size
   claim if result is some(way) {
-    @can_follow(at, way) and way[way.size - 1] == goal and search.has_no_repeats(way)
+    @is_best_way(at, way) and way[way.size - 1] == goal and search.has_no_repeats(way)
   }
 
   claim if result is none { @none_reach(at, goal) }
@@ -310,6 +317,20 @@ pub spec fn Route.can_follow(self, at: Int, way: [Cell]) -> Bool {
 // Whether the route's cells up to `at` can be continued to a goal, by any way at all.
 pub spec fn Route.can_reach(self, at: Int, goal: Cell) -> Bool {
   any way: search.Way { @can_follow(at, way.cells) and way.cells.last() == goal }
+}
+
+// Whether no beginning that includes the cell at `from` can be continued to a goal.
+pub spec fn Route.none_reach(self, from: Int, goal: Cell) -> Bool {
+  every at in from..@cells.size { not @can_reach(at, goal) }
+}
+
+// Whether a way may follow from `at`, and no other to its end is cheaper, or as cheap and shorter.
+pub spec fn Route.is_best_way(self, at: Int, way: [Cell]) -> Bool {
+  @can_follow(at, way) and every other: search.Way {
+    if @can_follow(at, other.cells) and other.cells.last() == way.last() {
+      (@board.total(way), way.size) <= (@board.total(other.cells), other.cells.size)
+    }
+  }
 }
 
 // Whether this is the least that the route can cost, if it's continued from `at` to a goal.

@@ -47,6 +47,7 @@ pub fn cheapest_way(board: Board, leg: [Cell], allowance: Cost, goal: Cell) -> L
     is_way(board, leg, allowance, way) and way[way.size - 1] == goal and has_no_repeats(way)
   }
 
+  claim if result is some(way) { is_best_way(board, leg, allowance, way) }
   claim if result is none {
     every way: Way {
       not (is_way(board, leg, allowance, way.cells) and way.cells.last() == goal)
@@ -67,6 +68,14 @@ pub fn cheapest_way(board: Board, leg: [Cell], allowance: Cost, goal: Cell) -> L
 
   way = search.way_to(marks, goal)
   proof marks_lead_to_a_way(search, marks, way)
+  prove every other: Way {
+    if is_way(board, leg, allowance, other.cells) and other.cells.last() == goal {
+      is_as_good(marks[goal], board.total(other.cells), other.cells.size - 1)
+    }
+  } by {
+    no_way_is_missed(search, marks, other.cells)
+  }
+
   way
 }
 
@@ -127,16 +136,16 @@ pub fn costs_within(board: Board, leg: [Cell], allowance: Cost, spent: Cost) -> 
 
 // Marks cells until it has the best way to the goal, or there are no more that it can afford.
 fn Search.explore(self) -> Map<Cell, Mark> {
-  claim @are_sound(result)
-  claim (@goal is some(goal) and result.has(goal)) or @are_complete(result)
+  claim @are_sound(result) and @are_complete(result)
 
   var marks = Map<Cell, Mark>(), leads = Heap<Lead>()
   marks[@start] = Mark { cost: 0, steps: 0, previous: @start }
   leads.push(@lead_at(@start, marks[@start]), comes_first)
 
   while leads.pop(comes_first) is some(lead) {
-    invariant @are_sound(marks) and are_marked(leads.items(), marks)
-    invariant every cell, mark in marks { @is_handled(marks, leads.items(), cell, mark.cost) }
+    invariant @are_sound(marks) and @are_marked(leads.items(), marks)
+    invariant is_in_order(leads.items())
+    invariant every cell, mark in marks { @is_handled(marks, leads.items(), cell, mark) }
 
     if lead.cell == @goal { break }
 
@@ -150,21 +159,23 @@ fn Search.explore(self) -> Map<Cell, Mark> {
 
 // Marks and queues each neighbor of a cell, if the way through that cell is its best so far.
 fn Search.expand(self, from: Cell, edit marks: Map<Cell, Mark>, edit leads: Heap<Lead>) {
-  proved require @are_sound(marks) and are_marked(leads.items(), marks)
+  proved require @are_sound(marks) and @are_marked(leads.items(), marks) and marks.has(from)
+  proved require is_in_order(leads.items())
   proved require every cell, mark in marks {
-    cell == from or @is_handled(marks, leads.items(), cell, mark.cost)
+    cell == from or @is_handled(marks, leads.items(), cell, mark)
   }
 
-  claim @are_sound(marks) and are_marked(leads.items(), marks)
-  claim every cell, mark in marks { @is_handled(marks, leads.items(), cell, mark.cost) }
+  claim @are_sound(marks) and @are_marked(leads.items(), marks) and is_in_order(leads.items())
+  claim every cell, mark in marks { @is_handled(marks, leads.items(), cell, mark) }
 
   here = marks[from]
   neighbors = grid.neighbors(@board.layout, from)
   for at, cell in neighbors {
-    invariant @are_sound(marks) and are_marked(leads.items(), marks) and marks.get(from) == here
-    invariant every done in neighbors[..at] { @is_covered(marks, here.cost, done) }
+    invariant @are_sound(marks) and @are_marked(leads.items(), marks) and marks.get(from) == here
+    invariant is_in_order(leads.items())
+    invariant every done in neighbors[..at] { @is_covered(marks, here, done) }
     invariant every other, mark in marks {
-      other == from or @is_handled(marks, leads.items(), other, mark.cost)
+      other == from or @is_handled(marks, leads.items(), other, mark)
     }
 
     price = @board.cost(cell) else continue
@@ -189,6 +200,8 @@ fn Search.least_cost_left(self, cell: Cell) -> i128 {
 }
 
 fn Search.lead_at(self, cell: Cell, mark: Mark) -> Lead {
+  claim @is_lead_for(result, cell, mark)
+
   target = @goal else cell
   steps_left = grid.distance(@board.layout, cell, target)
   Lead {
@@ -230,6 +243,15 @@ pub spec fn is_way(board: Board, leg: [Cell], allowance: Int, way: [Cell]) -> Bo
     and way[0] == leg.last()
     and board.total(way) <= allowance
     and every i in 1..way.size { not leg.has(way[i]) }
+}
+
+// Whether no way to the same cell is cheaper, or as cheap and shorter.
+pub spec fn is_best_way(board: Board, leg: [Cell], allowance: Int, way: [Cell]) -> Bool {
+  every other: Way {
+    if is_way(board, leg, allowance, other.cells) and other.cells.last() == way.last() {
+      (board.total(way), way.size) <= (board.total(other.cells), other.cells.size)
+    }
+  }
 }
 
 pub spec fn has_no_repeats(cells: [Cell]) -> Bool {

@@ -1,7 +1,7 @@
 part of route
 
 spec fn Route.is_branch_to(self, branch: Branch, goal: Cell) -> Bool {
-  @can_follow(branch.at, branch.way)
+  @is_best_way(branch.at, branch.way)
     and branch.way.last() == goal
     and search.has_no_repeats(branch.way)
 }
@@ -38,10 +38,6 @@ proof fn joined_leg_has_no_repeats(cells: [Cell], pins: [Size], leaves: Int, rej
   require every i in anchor..leaves { not cells[pin..].has(cells[i]) }
 
   claim repeats_only_across_pins(cells[..leaves] + cells[rejoins..], earlier)
-}
-
-spec fn Route.none_reach(self, from: Int, goal: Cell) -> Bool {
-  every at in from..@cells.size { not @can_reach(at, goal) }
 }
 
 // An earlier cell can follow the route to a later one, and then take that cell's way.

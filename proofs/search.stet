@@ -1,5 +1,10 @@
 part of search
 
+// Whether a mark is cheaper than a way with this cost, or as cheap and no longer.
+spec fn is_as_good(mark: Mark, cost: Int, steps: Int) -> Bool {
+  mark.cost < cost or (mark.cost == cost and mark.steps <= steps)
+}
+
 // Each mark but the start's is one allowed step on from a better mark.
 spec fn Search.are_sound(self, marks: Map<Cell, Mark>) -> Bool {
   marks.get(@start) is some(first)
@@ -12,8 +17,7 @@ spec fn Search.are_sound(self, marks: Map<Cell, Mark>) -> Bool {
 
 spec fn Search.is_sound_step(self, marks: Map<Cell, Mark>, cell: Cell, mark: Mark) -> Bool {
   marks.get(mark.previous) is some(before)
-    and is_better(before, mark)
-    and before.cost + @board.price(cell) <= mark.cost
+    and (before.cost + @board.price(cell), before.steps + 1) <= (mark.cost, mark.steps)
     and grid.are_adjacent(@board.layout, mark.previous, cell)
     and @board.cost(cell) is not none
     and not @taken.has(cell)
@@ -39,10 +43,12 @@ spec fn Search.marked_way(self, marks: Map<Cell, Mark>, end: Cell) -> [Cell] {
 proof fn marks_lead_to_a_way(search: Search, marks: Map<Cell, Mark>, way: [Cell]) {
   require search.are_sound(marks), search.follows(marks, way), way[0] == search.start
   require search.board.cost(search.start) is not none
+
+  spec last = marks[way[way.size - 1]]
   claim search.board.is_chain(way) and has_no_repeats(way)
-  claim search.board.total(way) <= marks[way[way.size - 1]].cost
+  claim (search.board.total(way), way.size - 1) <= (last.cost, last.steps)
   claim every i in 1..way.size { not search.taken.has(way[i]) }
-  claim every i in 0..way.size - 1 { is_better(marks[way[i]], marks[way[way.size - 1]]) }
+  claim every i in 0..way.size - 1 { is_better(marks[way[i]], last) }
 
   if way.size > 1 { marks_lead_to_a_way(search, marks, way[..way.size - 1]) }
 }
@@ -51,55 +57,85 @@ spec fn Search.estimate(self, cell: Cell) -> Int {
   if @goal is some(goal) { @board.estimate(cell, goal) } else { 0 }
 }
 
-// If a step into a cell is worth taking once `spent` is gone, then its mark is at least that good.
-spec fn Search.is_covered(self, marks: Map<Cell, Mark>, spent: Int, cell: Cell) -> Bool {
-  cost = spent + @board.price(cell)
+spec fn Search.steps_left(self, cell: Cell) -> Int {
+  if @goal is some(goal) { grid.steps_between(@board.layout, cell, goal) } else { 0 }
+}
+
+// If a step into a cell is worth taking after the mark `from`, then its mark is at least that good.
+spec fn Search.is_covered(self, marks: Map<Cell, Mark>, from: Mark, cell: Cell) -> Bool {
+  cost = from.cost + @board.price(cell)
   @board.cost(cell) is none
     or @taken.has(cell)
     or cost + @estimate(cell) > @allowance
-    or (marks.get(cell) is some(mark) and mark.cost <= cost)
+    or (marks.get(cell) is some(mark) and is_as_good(mark, cost, from.steps + 1))
 }
 
-spec fn Search.is_expanded(self, marks: Map<Cell, Mark>, cell: Cell, cost: Int) -> Bool {
+spec fn Search.is_expanded(self, marks: Map<Cell, Mark>, cell: Cell, mark: Mark) -> Bool {
   every next: Cell {
-    if grid.are_adjacent(@board.layout, cell, next) { @is_covered(marks, cost, next) }
+    if grid.are_adjacent(@board.layout, cell, next) { @is_covered(marks, mark, next) }
   }
 }
 
-// A marked cell has been expanded at its present cost, or is waiting to be.
+spec fn Search.is_lead_for(self, lead: Lead, cell: Cell, mark: Mark) -> Bool {
+  lead.cell == cell
+    and lead.cost == mark.cost
+    and lead.best_cost == mark.cost + @estimate(cell)
+    and lead.best_steps == mark.steps + @steps_left(cell)
+}
+
+// A marked cell has been expanded with its present mark, or is waiting to be.
 spec fn Search.is_handled(
   self,
   marks: Map<Cell, Mark>,
   leads: [Lead],
   cell: Cell,
-  cost: Int,
+  mark: Mark,
 ) -> Bool {
-  @is_expanded(marks, cell, cost) or any lead in leads { lead.cell == cell and lead.cost == cost }
+  @is_expanded(marks, cell, mark) or any lead in leads { @is_lead_for(lead, cell, mark) }
 }
 
-spec fn are_marked(leads: [Lead], marks: Map<Cell, Mark>) -> Bool {
-  every lead in leads { marks.has(lead.cell) }
+// Each lead's cell has a mark, and one that's on the goal promises no more than the goal's mark.
+spec fn Search.are_marked(self, leads: [Lead], marks: Map<Cell, Mark>) -> Bool {
+  every lead in leads {
+    marks.get(lead.cell) is some(mark)
+      and (lead.cell != @goal or is_as_good(mark, lead.best_cost, lead.best_steps))
+  }
+}
+
+spec fn is_in_order(leads: [Lead]) -> Bool { is_heap(leads, comes_first) }
+
+// Whether the goal's mark is as good as any way could be that has come to a cell like this.
+spec fn Search.is_beaten(self, marks: Map<Cell, Mark>, cell: Cell, cost: Int, steps: Int) -> Bool {
+  @goal is some(goal)
+    and marks.get(goal) is some(best)
+    and is_as_good(best, cost + @estimate(cell), steps + @steps_left(cell))
 }
 
 spec fn Search.are_complete(self, marks: Map<Cell, Mark>) -> Bool {
-  every cell, mark in marks { @is_expanded(marks, cell, mark.cost) }
+  every cell, mark in marks {
+    @is_expanded(marks, cell, mark) or @is_beaten(marks, cell, mark.cost, mark.steps)
+  }
 }
 
-// Once the queue is empty, the marks are as good as any way that could go on to the goal.
+// Once a search has ended, a way that could go on to the goal is no better than the mark at its
+// end, or else can't improve on the goal's.
 proof fn no_way_is_missed(search: Search, marks: Map<Cell, Mark>, way: [Cell]) {
   require search.are_sound(marks), search.are_complete(marks)
   require search.board.is_chain(way), way[0] == search.start
   require every i in 1..way.size { not search.taken.has(way[i]) }
 
   spec end = way[way.size - 1]
-  claim if search.board.total(way) + search.estimate(end) <= search.allowance {
-    marks.get(end) is some(mark) and mark.cost <= search.board.total(way)
+  spec cost = search.board.total(way)
+  claim if cost + search.estimate(end) <= search.allowance {
+    (marks.get(end) is some(mark) and is_as_good(mark, cost, way.size - 1))
+      or search.is_beaten(marks, end, cost, way.size - 1)
   }
 
   if way.size > 1 {
     no_way_is_missed(search, marks, way[..way.size - 1])
     if search.goal is some(goal) {
       a_step_costs_what_it_gains(search.board, way[way.size - 2], end, goal)
+      grid.a_step_gains_at_most_one(search.board.layout, way[way.size - 2], end, goal)
     }
   }
 }
