@@ -34,7 +34,8 @@ pub table has_side(layout: Layout, direction: Direction) -> Bool {
 // Returns the next cell in a direction. Where a hexagon has a corner and not a side, that's the
 // neighbor in the same column or row, so that four arrow keys are enough on every layout.
 pub fn next_cell(layout: Layout, cell: Cell, direction: Direction) -> Cell {
-  claim if has_side(layout, direction) { are_adjacent(layout, cell, result) }
+  claim leads_to(layout, cell, direction, result)
+  claim layout is :square or are_adjacent(layout, cell, result)
 
   var dx = direction.dx, dy = direction.dy
   if dx != 0 and dy != 0 {
@@ -119,6 +120,33 @@ pub spec fn are_adjacent(layout: Layout, a: Cell, b: Cell) -> Bool {
 spec fn hexagons_touch(place_a: Int, line_a: Int, place_b: Int, line_b: Int) -> Bool {
   half_cells = (2 * place_a + line_a.floor_mod(2) - 2 * place_b - line_b.floor_mod(2)).abs()
   (line_a == line_b and half_cells == 2) or ((line_a - line_b).abs() == 1 and half_cells == 1)
+}
+
+// Where a cell is drawn. Along a line of hexagons this counts half cells, and otherwise whole ones.
+spec fn drawn_at(layout: Layout, cell: Cell) -> (Int, Int) {
+  match layout {
+    :square => (cell.x, cell.y)
+    :hex_odd_rows => (2 * cell.x + cell.y.floor_mod(2), cell.y)
+    :hex_even_rows => (2 * cell.x - cell.y.floor_mod(2), cell.y)
+    :hex_odd_columns => (cell.x, 2 * cell.y + cell.x.floor_mod(2))
+    :hex_even_columns => (cell.x, 2 * cell.y - cell.x.floor_mod(2))
+  }
+}
+
+// Whether `to` is a neighbor of `from`, and is drawn in this direction from it.
+pub spec fn faces(layout: Layout, from: Cell, side: Direction, to: Cell) -> Bool {
+  (from_x, from_y) = drawn_at(layout, from)
+  (to_x, to_y) = drawn_at(layout, to)
+  are_adjacent(layout, from, to)
+    and (to_x - from_x).clamp(-1, 1) == side.dx
+    and (to_y - from_y).clamp(-1, 1) == side.dy
+}
+
+// Whether an arrow key leads from one cell to another. It crosses the side that it points at, and
+// if it points at a corner, it counts rows and columns.
+pub spec fn leads_to(layout: Layout, from: Cell, key: Direction, to: Cell) -> Bool {
+  if has_side(layout, key) { return faces(layout, from, key, to) }
+  to.x == from.x + key.dx and to.y == from.y + key.dy
 }
 
 // What `distance` returns, in arithmetic that can't overflow.

@@ -93,45 +93,7 @@ fn Route.anchor(self) -> Size {
 
 // Moves the pointer to a cell, however far away, and makes the route end there if it can.
 pub fn Route.point_at(edit self, cell: Cell) -> ignorable Outcome {
-  spec before = old self
-
-  // Nothing up to the last pin changes.
-  claim @pins == before.pins and before.cells[..before.anchor() + 1].is_prefix_of(@cells)
-
-  // Moving back onto the unpinned part cuts the route off there.
-  claim every at in before.anchor()..before.cells.size {
-    if before.cells[at] == cell { @cells == before.cells[..at + 1] }
-  }
-
-  // If any beginning of the route can reach the cell, then the route does, and keeps that
-  // beginning.
-  claim every at in 0..before.cells.size {
-    if before.can_reach(at, cell) {
-      @end() == cell and before.cells[..at + 1].is_prefix_of(@cells)
-    }
-  }
-
-  // After the longest such beginning comes the cheapest way, and of those the shortest.
-  claim every at in 0..before.cells.size {
-    if before.can_reach(at, cell) and before.none_reach(at + 1, cell) {
-      at < @cells.size and before.is_best_way(at, @cells[at..])
-    }
-  }
-
-  claim @end() == cell or @cells == before.cells
-  claim (@end() == cell) == (result is :unchanged | :extended | :shortened | :rerouted)
-  claim @pointer == if @board.has(cell) { cell } else { before.pointer }
-
-  // The outcome says what became of the route, or else why nothing did.
-  claim match result {
-    :unchanged => @cells == before.cells
-    :extended => before.cells.is_prefix_of(@cells) and @cells.size > before.cells.size
-    :shortened => @cells.is_prefix_of(before.cells) and @cells.size < before.cells.size
-    :rerouted => not before.cells.is_prefix_of(@cells) and not @cells.is_prefix_of(before.cells)
-    :out_of_reach => @board.cost(cell) is not none
-    :impassable => @board.has(cell) and @board.cost(cell) is none
-    :off_board => not @board.has(cell)
-  }
+  claim @has_followed(old self, cell) and @is_reported_as(old self, cell, result)
 
   if not @board.has(cell) { return :off_board }
   @pointer = cell
@@ -163,6 +125,12 @@ fn Route.continue_from(edit self, at: Size, way: [Cell]) {
 // Moves the pointer by one cell, as an arrow key does. The pointer stops at the board's edge, but
 // may cross cells that the route can't, and the route catches up on the other side.
 pub fn Route.press(edit self, key: Direction) -> ignorable Outcome {
+  claim any cell: Cell {
+    grid.leads_to(@board.layout, old @pointer, key, cell)
+      and @has_followed(old self, cell)
+      and @is_reported_as(old self, cell, result)
+  }
+
   @point_at(grid.next_cell(@board.layout, @pointer, key))
 }
 
@@ -301,6 +269,57 @@ fn Route.way_from(self, at: Size, goal: Cell) -> List<Cell>? {
 }
 
 // Claims are written in these terms.
+
+// Whether this is what a route becomes when a cell is pointed at.
+pub spec fn Route.has_followed(self, before: Route, cell: Cell) -> Bool {
+  // Nothing up to the last pin changes.
+  keeps_pins = @pins == before.pins and before.cells[..before.anchor() + 1].is_prefix_of(@cells)
+
+  // Moving back onto the unpinned part cuts the route off there.
+  is_cut = every at in before.anchor()..before.cells.size {
+    if before.cells[at] == cell { @cells == before.cells[..at + 1] }
+  }
+
+  // If any beginning of the route can reach the cell, then the route does, and keeps that
+  // beginning.
+  keeps_beginning = every at in 0..before.cells.size {
+    if before.can_reach(at, cell) {
+      @end() == cell and before.cells[..at + 1].is_prefix_of(@cells)
+    }
+  }
+
+  // After the longest such beginning comes the cheapest way, and of those the shortest.
+  adds_best_way = every at in 0..before.cells.size {
+    if before.can_reach(at, cell) and before.none_reach(at + 1, cell) {
+      at < @cells.size and before.is_best_way(at, @cells[at..])
+    }
+  }
+
+  // If none can, the route stays as it was.
+  is_kept = not before.none_reach(0, cell) or @cells == before.cells
+
+  keeps_pins
+    and is_cut
+    and keeps_beginning
+    and adds_best_way
+    and is_kept
+    and @pointer == if @board.has(cell) { cell } else { before.pointer }
+}
+
+// Whether an outcome says what became of a route when a cell was pointed at, or why nothing did.
+pub spec fn Route.is_reported_as(self, before: Route, cell: Cell, outcome: Outcome) -> Bool {
+  is_true = match outcome {
+    :unchanged => @cells == before.cells
+    :extended => before.cells.is_prefix_of(@cells) and @cells.size > before.cells.size
+    :shortened => @cells.is_prefix_of(before.cells) and @cells.size < before.cells.size
+    :rerouted => not before.cells.is_prefix_of(@cells) and not @cells.is_prefix_of(before.cells)
+    :out_of_reach => @board.cost(cell) is not none
+    :impassable => @board.has(cell) and @board.cost(cell) is none
+    :off_board => not @board.has(cell)
+  }
+
+  is_true and (@end() == cell) == (outcome is :unchanged | :extended | :shortened | :rerouted)
+}
 
 // Whether a way may replace the route's cells from `at` on. It keeps the pins and the budget, and
 // doesn't cross what's left of the last leg.
