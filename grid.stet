@@ -142,6 +142,14 @@ pub spec fn faces(layout: Layout, from: Cell, side: Direction, to: Cell) -> Bool
     and (to_y - from_y).clamp(-1, 1) == side.dy
 }
 
+// Whether a cell is drawn exactly halfway between two others.
+pub spec fn is_midway(layout: Layout, a: Cell, cell: Cell, b: Cell) -> Bool {
+  (a_x, a_y) = drawn_at(layout, a)
+  (x, y) = drawn_at(layout, cell)
+  (b_x, b_y) = drawn_at(layout, b)
+  a_x + b_x == 2 * x and a_y + b_y == 2 * y
+}
+
 // Whether an arrow key leads from one cell to another. It crosses the side that it points at, and
 // if it points at a corner, it counts rows and columns.
 pub spec fn leads_to(layout: Layout, from: Cell, key: Direction, to: Cell) -> Bool {

@@ -82,7 +82,14 @@ pub fn Route.budget_left(self) -> Cost {
 }
 
 // Returns the arrow's pieces, one for each of the route's cells.
-pub fn Route.pieces(self) -> List<Piece> { arrow.pieces(@board.layout, @cells, @pins) }
+pub fn Route.pieces(self) -> List<Piece> {
+  claim result.size == @cells.size
+  claim every at, piece in result { arrow.is_piece_at(@board.layout, @cells, @pins, at, piece) }
+  claim every at, piece in result { arrow.is_shape_at(@board.layout, @cells, at, piece.shape()) }
+  claim every piece in result { piece.is_pinned or piece.shape() is not :u_turn }
+
+  arrow.pieces(@board.layout, @cells, @pins)
+}
 
 // Returns the position in `cells` where the last leg begins.
 fn Route.anchor(self) -> Size {
