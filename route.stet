@@ -160,6 +160,15 @@ pub fn Route.unpin(edit self) -> ignorable Bool {
   claim result == (old @pins.size > 0) and @pins == (old @pins)[..max(old @pins.size - 1, 0)]
   claim (old @cells)[..@anchor() + 1].is_prefix_of(@cells)
   claim @end() == (old self).end() or @end() == old @pointer
+  claim @pointer == old @pointer and (result or @cells == old @cells)
+  claim if result {
+    any joined: Route { joined.is_joined(old self) and @has_followed(joined, @pointer) }
+  }
+
+  // A route that's at the pointer, and doesn't cross itself, loses none of its detours.
+  claim if (old self).end() == @pointer and search.has_no_repeats(old @cells) {
+    @cells == old @cells
+  }
 
   if @pins.is_empty() { return false }
   @join_last_legs()
@@ -171,7 +180,7 @@ pub fn Route.unpin(edit self) -> ignorable Bool {
 // the pin and had cut the leg before it.
 fn Route.join_last_legs(edit self) {
   require @pins.size > 0
-  claim @pins == (old @pins)[..old @pins.size - 1] and @end() == (old self).end()
+  claim @is_joined(old self) and @end() == (old self).end()
   claim (old @cells)[..@anchor() + 1].is_prefix_of(@cells)
 
   pin = @anchor()
@@ -326,6 +335,23 @@ pub spec fn Route.is_reported_as(self, before: Route, cell: Cell, outcome: Outco
   }
 
   is_true and (@end() == cell) == (outcome is :unchanged | :extended | :shortened | :rerouted)
+}
+
+// Whether this is a route without its last pin, and without the largest loop through that pin. It
+// goes on from the first cell of the earlier leg that the last leg visits.
+pub spec fn Route.is_joined(self, before: Route) -> Bool {
+  pin = before.anchor()
+  @pins + [pin] == before.pins
+    and identical(@board, before.board)
+    and @budget == before.budget
+    and @pointer == before.pointer
+    and any leaves in @anchor()..pin + 1 {
+      (every i in @anchor()..leaves { not before.cells[pin..].has(before.cells[i]) })
+        and any rejoins in pin..before.cells.size {
+          before.cells[leaves] == before.cells[rejoins]
+            and @cells == before.cells[..leaves] + before.cells[rejoins..]
+        }
+    }
 }
 
 // Whether a way may replace the route's cells from `at` on. It keeps the pins and the budget, and
