@@ -2,6 +2,9 @@
 
 pub module
 
+// A game calls this on each move of the mouse.
+must terminate
+
 import ./arrow
 import ./board
 import ./grid

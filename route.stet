@@ -162,7 +162,9 @@ pub fn Route.unpin(edit self) -> ignorable Bool {
   claim @end() == (old self).end() or @end() == old @pointer
   claim @pointer == old @pointer and (result or @cells == old @cells)
   claim if result {
-    any joined: Route { joined.is_joined(old self) and @has_followed(joined, @pointer) }
+    any joined: Route {
+      joined.is_joined(old self) and @has_followed(joined, @pointer)
+    }
   }
 
   // A route that's at the pointer, and doesn't cross itself, loses none of its detours.

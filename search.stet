@@ -31,9 +31,11 @@ fn comes_first(a: Lead, b: Lead) -> Bool {
 
 // With no goal, a search marks all the cells that it can afford.
 type Search { board: Board, start: Cell, taken: Set<Cell>, allowance: Cost, goal: Cell? }
+  claim @board.has(@start)
 
 fn Search.new(take board: Board, leg: [Cell], allowance: Cost, goal: Cell?) -> Search {
   require leg.size > 0
+  proved require board.is_chain(leg)
 
   Search { board, start: leg[leg.size - 1], taken: Set.of(leg), allowance, goal }
 }
@@ -143,6 +145,7 @@ fn Search.explore(self) -> Map<Cell, Mark> {
   leads.push(@lead_at(@start, marks[@start]), comes_first)
 
   while leads.pop(comes_first) is some(lead) {
+    decreases (@unmarked(marks), sum_of_costs(marks), sum_of_steps(marks), leads.size)
     invariant @are_sound(marks) and @are_marked(leads.items(), marks)
     invariant is_in_order(leads.items())
     invariant every cell, mark in marks { @is_handled(marks, leads.items(), cell, mark) }
@@ -167,12 +170,14 @@ fn Search.expand(self, from: Cell, edit marks: Map<Cell, Mark>, edit leads: Heap
 
   claim @are_sound(marks) and @are_marked(leads.items(), marks) and is_in_order(leads.items())
   claim every cell, mark in marks { @is_handled(marks, leads.items(), cell, mark) }
+  claim @progress(marks, leads.size) <= @progress(old marks, old leads.size)
 
   here = marks[from]
   neighbors = grid.neighbors(@board.layout, from)
   for at, cell in neighbors {
     invariant @are_sound(marks) and @are_marked(leads.items(), marks) and marks.get(from) == here
     invariant is_in_order(leads.items())
+    invariant @progress(marks, leads.size) <= @progress(old marks, old leads.size)
     invariant every done in neighbors[..at] { @is_covered(marks, here, done) }
     invariant every other, mark in marks {
       other == from or @is_handled(marks, leads.items(), other, mark)
@@ -221,6 +226,7 @@ fn Search.way_to(self, marks: Map<Cell, Mark>, end: Cell) -> List<Cell> {
 
   var backward: List<Cell> = [end], cell = end
   while cell != @start {
+    decreases (marks[cell].cost, marks[cell].steps)
     invariant backward.size > 0 and backward[0] == end and backward[backward.size - 1] == cell
     invariant every earlier in backward { marks.has(earlier) }
     invariant every i in 1..backward.size {

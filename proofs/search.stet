@@ -139,3 +139,34 @@ proof fn no_way_is_missed(search: Search, marks: Map<Cell, Mark>, way: [Cell]) {
     }
   }
 }
+
+// A search ends because each lead is queued for a new mark or a better one.
+spec fn Search.progress(self, marks: Map<Cell, Mark>, leads: Int) -> (Int, Int, Int, Int) {
+  (@unmarked(marks), sum_of_costs(marks), sum_of_steps(marks), leads)
+}
+
+spec fn Search.unmarked(self, marks: Map<Cell, Mark>) -> Int {
+  claim if @are_sound(marks) { result >= 0 } by { marks_fit_the_board(self, marks) }
+
+  @board.width * @board.height - marks.size
+}
+
+spec fn sum_of_costs(marks: Map<Cell, Mark>) -> Int {
+  claim result >= 0
+
+  marks.values().sum(mark => mark.cost)
+}
+
+spec fn sum_of_steps(marks: Map<Cell, Mark>) -> Int {
+  claim result >= 0
+
+  marks.values().sum(mark => mark.steps)
+}
+
+proof fn marks_fit_the_board(search: Search, marks: Map<Cell, Mark>) {
+  require search.are_sound(marks)
+  claim marks.size <= search.board.width * search.board.height
+
+  spec width = search.board.width
+  pigeonhole_in_range(marks.keys(), cell => cell.y * width + cell.x, 0, width * search.board.height)
+}
