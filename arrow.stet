@@ -27,6 +27,7 @@ pub fn Piece.shape(self) -> Shape {
 
 pub fn pieces(layout: Layout, cells: [Cell], pins: [Size]) -> List<Piece> {
   proved require every i in 1..cells.size { grid.are_adjacent(layout, cells[i - 1], cells[i]) }
+  proved require every cell in cells { grid.is_in_range(cell) }
   claim result.size == cells.size
   claim every at, piece in result { is_piece_at(layout, cells, pins, at, piece) }
 
@@ -46,6 +47,7 @@ pub fn pieces(layout: Layout, cells: [Cell], pins: [Size]) -> List<Piece> {
 
 fn side_facing(layout: Layout, cell: Cell, neighbor: Cell?) -> Direction? {
   proved require if neighbor is some(other) { grid.are_adjacent(layout, cell, other) }
+  proved require grid.is_in_range(cell)
   claim is_side_facing(layout, cell, result, neighbor)
 
   if neighbor is none { return none }

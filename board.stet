@@ -73,6 +73,7 @@ pub fn Board.center(self, cell: Cell) -> Point { screen.center(@layout, cell) }
 // Returns the cost of entering each cell after the first.
 internal fn Board.cost_along(self, chain: [Cell]) -> Cost {
   proved require @is_chain(chain)
+  proved require @total(chain) <= Int.max_value()
   claim result == @total(chain)
 
   var total = 0
@@ -85,6 +86,7 @@ internal fn Board.cost_along(self, chain: [Cell]) -> Cost {
 
 // Returns an amount that no way between two cells can cost less than.
 internal fn Board.least_cost_between(self, a: Cell, b: Cell) -> i128 {
+  proved require @has(a) and @has(b)
   claim result == @estimate(a, b)
 
   i128(@least_cost) * grid.distance(@layout, a, b)

@@ -3,6 +3,7 @@
 pub module
 
 // A game calls this on each move of the mouse.
+must not panic
 must terminate
 
 import ./arrow

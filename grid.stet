@@ -34,6 +34,7 @@ pub table has_side(layout: Layout, direction: Direction) -> Bool {
 // Returns the next cell in a direction. Where a hexagon has a corner and not a side, that's the
 // neighbor in the same column or row, so that four arrow keys are enough on every layout.
 pub fn next_cell(layout: Layout, cell: Cell, direction: Direction) -> Cell {
+  proved require is_in_range(cell)
   claim leads_to(layout, cell, direction, result)
   claim layout is :square or are_adjacent(layout, cell, result)
 
@@ -52,6 +53,7 @@ pub fn next_cell(layout: Layout, cell: Cell, direction: Direction) -> Cell {
 }
 
 pub fn neighbors(layout: Layout, cell: Cell) -> List<Cell> {
+  proved require is_in_range(cell)
   claim every other: Cell { result.has(other) == are_adjacent(layout, cell, other) }
 
   var found = List<Cell>()
@@ -76,6 +78,7 @@ pub fn is_pushed(layout: Layout, cell: Cell) -> Bool {
 
 // Returns the number of steps between two cells, if nothing is in the way.
 pub fn distance(layout: Layout, a: Cell, b: Cell) -> Int {
+  proved require is_in_range(a) and is_in_range(b)
   claim result == steps_between(layout, a, b)
 
   (q, r) = offset_between(layout, a, b)
@@ -84,6 +87,8 @@ pub fn distance(layout: Layout, a: Cell, b: Cell) -> Int {
 
 // Returns a number that grows with a cell's distance from the straight line through a and b.
 pub fn drift(layout: Layout, a: Cell, b: Cell, cell: Cell) -> i128 {
+  proved require is_in_range(a) and is_in_range(b) and is_in_range(cell)
+
   (line_q, line_r) = offset_between(layout, a, b)
   (q, r) = offset_between(layout, a, cell)
   cross = i128(q) * line_r - i128(r) * line_q
@@ -92,6 +97,8 @@ pub fn drift(layout: Layout, a: Cell, b: Cell, cell: Cell) -> i128 {
 
 // Measures from a to b along two straight axes. For hexagons these are "axial coordinates".
 fn offset_between(layout: Layout, a: Cell, b: Cell) -> (Int, Int) {
+  proved require is_in_range(a) and is_in_range(b)
+
   dx = b.x - a.x
   dy = b.y - a.y
   match layout {
@@ -101,6 +108,11 @@ fn offset_between(layout: Layout, a: Cell, b: Cell) -> (Int, Int) {
     :hex_odd_columns => (dx, dy - (b.x.floor_div(2) - a.x.floor_div(2)))
     :hex_even_columns => (dx, dy - ((b.x + 1).floor_div(2) - (a.x + 1).floor_div(2)))
   }
+}
+
+// Whether a cell is no further out than the largest board reaches, so that nothing above overflows.
+pub spec fn is_in_range(cell: Cell) -> Bool {
+  cell.x.abs() <= Size.largest() and cell.y.abs() <= Size.largest()
 }
 
 // Whether two cells share a side. This is what claims mean by "adjacent", and it shares nothing

@@ -244,6 +244,7 @@ data Branch { at: Size, way: List<Cell> }
 
 // Finds the longest beginning of the route that can still reach a goal that isn't on its last leg.
 fn Route.last_branch_to(self, goal: Cell) -> Branch? {
+  proved require @board.has(goal)
   claim if result is some(branch) {
     @is_branch_to(branch, goal) and @none_reach(branch.at + 1, goal)
   }
@@ -274,6 +275,7 @@ fn Route.last_branch_to(self, goal: Cell) -> Branch? {
 // Returns the cheapest way to the goal that could follow the route's cells up to `at`.
 fn Route.way_from(self, at: Size, goal: Cell) -> List<Cell>? {
   require @anchor() <= at < @cells.size
+  proved require @board.has(goal)
   claim if result is some(way) {
     @is_best_way(at, way) and way[way.size - 1] == goal and search.has_no_repeats(way)
   }

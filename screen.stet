@@ -39,6 +39,8 @@ fn cell_of(column: F64, row: F64) -> Cell? {
 // A hexagon is the points that are nearer to its center than to any other. The rough guess may be
 // one too far in each direction, since hexagons stick out into the next row and column.
 fn nearest(layout: Layout, point: Point, rough: Cell) -> Cell? {
+  require rough.x >= 0 and rough.y >= 0
+
   Cell { x, y } = rough
   candidates = [rough, Cell { x: x - 1, y }, Cell { x, y: y - 1 }, Cell { x: x - 1, y: y - 1 }]
   candidates.min_by(cell => {

@@ -31,11 +31,11 @@ fn comes_first(a: Lead, b: Lead) -> Bool {
 
 // With no goal, a search marks all the cells that it can afford.
 type Search { board: Board, start: Cell, taken: Set<Cell>, allowance: Cost, goal: Cell? }
-  claim @board.has(@start)
+  claim @board.has(@start) and if @goal is some(goal) { @board.has(goal) }
 
 fn Search.new(take board: Board, leg: [Cell], allowance: Cost, goal: Cell?) -> Search {
   require leg.size > 0
-  proved require board.is_chain(leg)
+  proved require board.is_chain(leg) and if goal is some(cell) { board.has(cell) }
 
   Search { board, start: leg[leg.size - 1], taken: Set.of(leg), allowance, goal }
 }
@@ -44,7 +44,7 @@ fn Search.new(take board: Board, leg: [Cell], allowance: Cost, goal: Cell?) -> S
 // costs at most the allowance.
 pub fn cheapest_way(board: Board, leg: [Cell], allowance: Cost, goal: Cell) -> List<Cell>? {
   require leg.size > 0
-  proved require board.is_chain(leg)
+  proved require board.is_chain(leg) and board.has(goal)
   claim if result is some(way) {
     is_way(board, leg, allowance, way) and way[way.size - 1] == goal and has_no_repeats(way)
   }
@@ -85,7 +85,7 @@ pub fn cheapest_way(board: Board, leg: [Cell], allowance: Cost, goal: Cell) -> L
 // added to `spent`.
 pub fn costs_within(board: Board, leg: [Cell], allowance: Cost, spent: Cost) -> Map<Cell, Cost> {
   require leg.size > 0
-  proved require board.is_chain(leg)
+  proved require board.is_chain(leg) and spent + allowance <= Int.max_value()
   claim every way: Way {
     if is_way(board, leg, allowance, way.cells) {
       result.get(way.cells[way.cells.size - 1]) is some(cost)
@@ -147,7 +147,7 @@ fn Search.explore(self) -> Map<Cell, Mark> {
   while leads.pop(comes_first) is some(lead) {
     decreases (@unmarked(marks), sum_of_costs(marks), sum_of_steps(marks), leads.size)
     invariant @are_sound(marks) and @are_marked(leads.items(), marks)
-    invariant is_in_order(leads.items())
+    invariant is_in_order(leads.items()) and are_ranked(marks)
     invariant every cell, mark in marks { @is_handled(marks, leads.items(), cell, mark) }
 
     if lead.cell == @goal { break }
@@ -163,20 +163,21 @@ fn Search.explore(self) -> Map<Cell, Mark> {
 // Marks and queues each neighbor of a cell, if the way through that cell is its best so far.
 fn Search.expand(self, from: Cell, edit marks: Map<Cell, Mark>, edit leads: Heap<Lead>) {
   proved require @are_sound(marks) and @are_marked(leads.items(), marks) and marks.has(from)
-  proved require is_in_order(leads.items())
+  proved require is_in_order(leads.items()) and are_ranked(marks)
   proved require every cell, mark in marks {
     cell == from or @is_handled(marks, leads.items(), cell, mark)
   }
 
   claim @are_sound(marks) and @are_marked(leads.items(), marks) and is_in_order(leads.items())
   claim every cell, mark in marks { @is_handled(marks, leads.items(), cell, mark) }
+  claim are_ranked(marks)
   claim @progress(marks, leads.size) <= @progress(old marks, old leads.size)
 
   here = marks[from]
   neighbors = grid.neighbors(@board.layout, from)
   for at, cell in neighbors {
     invariant @are_sound(marks) and @are_marked(leads.items(), marks) and marks.get(from) == here
-    invariant is_in_order(leads.items())
+    invariant is_in_order(leads.items()) and are_ranked(marks)
     invariant @progress(marks, leads.size) <= @progress(old marks, old leads.size)
     invariant every done in neighbors[..at] { @is_covered(marks, here, done) }
     invariant every other, mark in marks {
@@ -189,7 +190,9 @@ fn Search.expand(self, from: Cell, edit marks: Map<Cell, Mark>, edit leads: Heap
     mark = Mark { cost: here.cost + price, steps: here.steps + 1, previous: from }
     if marks.get(cell) is some(known) and not is_better(mark, known) { continue }
     if @taken.has(cell) or @least_cost_left(cell) > @allowance - mark.cost { continue }
+    spec earlier = marks
     marks[cell] = mark
+    proof marks_stay_ranked(earlier, marks, from, cell, mark)
     leads.push(@lead_at(cell, mark), comes_first)
   }
 }
@@ -199,12 +202,14 @@ fn is_better(a: Mark, b: Mark) -> Bool {
 }
 
 fn Search.least_cost_left(self, cell: Cell) -> i128 {
+  proved require @board.has(cell)
   claim result == @estimate(cell)
 
   @board.least_cost_between(cell, @goal else return 0)
 }
 
 fn Search.lead_at(self, cell: Cell, mark: Mark) -> Lead {
+  proved require @board.has(cell)
   claim @is_lead_for(result, cell, mark)
 
   target = @goal else cell

@@ -170,3 +170,32 @@ proof fn marks_fit_the_board(search: Search, marks: Map<Cell, Mark>) {
   spec width = search.board.width
   pigeonhole_in_range(marks.keys(), cell => cell.y * width + cell.x, 0, width * search.board.height)
 }
+
+// A mark has no more steps than there are better marks, so counting steps can't overflow.
+spec fn are_ranked(marks: Map<Cell, Mark>) -> Bool {
+  opaque
+  every _, mark in marks { mark.steps <= rank(marks, mark) }
+}
+
+spec fn rank(marks: Map<Cell, Mark>, mark: Mark) -> Int {
+  claim 0 <= result <= marks.size
+
+  marks.values().count(other => is_better(other, mark))
+}
+
+proof fn marks_stay_ranked(
+  before: Map<Cell, Mark>,
+  after: Map<Cell, Mark>,
+  from: Cell,
+  cell: Cell,
+  mark: Mark,
+) {
+  require are_ranked(before), before.has(from), is_better(before[from], mark)
+  require mark.steps == before[from].steps + 1
+  require not before.has(cell) or is_better(mark, before[cell])
+  require after.entry_list() == map_with_entry(before.entry_list(), cell, mark)
+  claim are_ranked(after)
+
+  prove every other: Mark { rank(before, other) <= rank(after, other) }
+  prove rank(before, before[from]) < rank(before, mark)
+}
