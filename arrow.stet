@@ -57,7 +57,7 @@ fn side_facing(layout: Layout, cell: Cell, neighbor: Cell?) -> Direction? {
     }
   }
 
-  panic("a route's cells are adjacent")
+  never  // A route's cells are adjacent.
 }
 
 // Claims are written in these terms.

@@ -77,9 +77,7 @@ internal fn Board.cost_along(self, chain: [Cell]) -> Cost {
   claim result == @total(chain)
 
   var total = 0
-  for at in 1..chain.size {
-    total += @cost(chain[at]) else panic("a chain's cells are passable")
-  }
+  for at in 1..chain.size { total += @cost(chain[at]) else never }
 
   total
 }

@@ -188,9 +188,10 @@ fn Route.join_last_legs(edit self) {
   pin = @anchor()
   earlier_pin = @pins.get(@pins.size - 2) else 0
   last_leg = Set.of(@cells[pin..])
-  offset = @cells[earlier_pin..].find_where(cell => last_leg.has(cell))
-  leaves = earlier_pin + (offset else panic("both legs have the pin"))
-  rejoins = pin + (@cells[pin..].find(@cells[leaves]) else panic("it was found in the last leg"))
+
+  // The legs always meet, since both have the pin.
+  leaves = earlier_pin + (@cells[earlier_pin..].find_where(cell => last_leg.has(cell)) else never)
+  rejoins = pin + (@cells[pin..].find(@cells[leaves]) else never)
 
   proof loop_can_go(@board, @cells, leaves, rejoins)
   proof joined_leg_has_no_repeats(@cells, @pins, leaves, rejoins)
