@@ -63,6 +63,8 @@ pub fn Board.cost(self, cell: Cell) -> Cost? {
 
 // Returns the cell under a mouse or a finger, or none if that's off the board.
 pub fn Board.cell_at(self, point: Point) -> Cell? {
+  claim if result is some(cell) { @has(cell) }
+
   cell = try screen.cell_at(@layout, point)
   if @has(cell) { cell } else { none }
 }

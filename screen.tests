@@ -25,6 +25,33 @@ test "a point is in the cell with the nearest center, all over the board and aro
   }
 }
 
+test "the picture of a board touches its top and left edges" {
+  // A cell's sides are 0.5 from its center, and a hexagon's corners are further.
+  corner = 0.5 / F64(30).to_radians().cos()
+  (layout, left, top) = each(
+    (Layout.square, 0.5, 0.5),
+    (Layout.hex_odd_rows, 0.5, corner),
+    (Layout.hex_even_rows, 0.5, corner),
+    (Layout.hex_odd_columns, corner, 0.5),
+    (Layout.hex_even_columns, corner, 0.5),
+  )
+
+  centers = List.filled_by(4, i => center(layout, at(i % 2, i / 2)))
+  expect centers.map(point => point.x).min() is some(x) and (x - left).abs() < 1e-9
+  expect centers.map(point => point.y).min() is some(y) and (y - top).abs() < 1e-9
+}
+
+test "however far a cell is from the top left, it owns the circle inside it" {
+  layout = each(Layout.all)
+  cell = at(each(0, 1, 63, 1000, 999_999), each(0, 1, 63, 1000, 999_999))
+  middle = center(layout, cell)
+  for degrees in 0..360 by 15 {
+    angle = F64(degrees).to_radians()
+    point = Point { x: middle.x + 0.499 * angle.cos(), y: middle.y + 0.499 * angle.sin() }
+    expect cell_at(layout, point) == cell
+  }
+}
+
 test "a square owns its top and left borders" {
   board = Board.new(:square, 2, 2, _ => 1)
   expect board.cell_at(Point { x: 0.0, y: 1.0 }) == at(0, 1)
