@@ -55,6 +55,14 @@ test "on open ground of every layout, each step is as near to the drawn line as 
   }
 }
 
+test "across open ground, a search marks only the cells beside its way" {
+  layout = each(Layout.all)
+  board = Board.new(layout, 60, 60, _ => 1)
+  goal = each(at(59, 59), at(59, 23), at(31, 59))
+  marks = Search(board, [at(0, 0)], 1000, goal).explore()
+  expect marks.has(goal) and marks.size <= 4 * grid.distance(layout, at(0, 0), goal)
+}
+
 test "hexagons have slanting steps" {
   board = board_of(["111", "111", "111"], :hex_odd_rows)
   expect way(board, [at(0, 0)], 2, at(1, 2)) == "0,0 0,1 1,2"
