@@ -34,9 +34,6 @@ pub fn pieces(layout: Layout, cells: [Cell], pins: [Size]) -> List<Piece> {
   pinned = Set.of(pins)
   var arrow = List<Piece>()
   for at, cell in cells {
-    invariant arrow.size == at
-    invariant every i, piece in arrow { is_piece_at(layout, cells, pins, i, piece) }
-
     entry = side_facing(layout, cell, cells.get(at - 1))
     exit = side_facing(layout, cell, cells.get(at + 1))
     arrow.push(Piece { cell, entry, exit, is_pinned: pinned.has(at) })

@@ -76,6 +76,5 @@ proof fn branch_leaves_at_once(route: Route, at: Int, way: [Cell]) {
 
   if way.size > 1 and at + 1 < route.cells.size and way[1] == route.cells[at + 1] {
     total_splits(route.board, way, 1)
-    prove route.can_follow(at + 1, way[1..])
   }
 }

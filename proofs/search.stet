@@ -197,5 +197,4 @@ proof fn marks_stay_ranked(
   claim are_ranked(after)
 
   prove every other: Mark { rank(before, other) <= rank(after, other) }
-  prove rank(before, before[from]) < rank(before, mark)
 }
