@@ -21,6 +21,7 @@
 5. Moving back onto an unpinned part of the route cuts it off there.
 6. Nothing up to my last pin changes until I remove the pin.
 7. The arrow and the reachable cells that I'm shown agree with the route.
+8. No move of my mouse, and no key, makes the game hang or panic.
 
 ## Other rules that a user would notice
 - Of equally cheap ways, the one with the fewest steps is added. On open ground it follows the

@@ -86,19 +86,43 @@ about 10 µs, and a search of the whole board half a second. A reroute may searc
 route's length times, which took 5 s for a route right across a million cells of rough ground.
 
 ## What's proved, and what's tested
-These are proved of every call that returns. "Can reach" means within the budget, by any chain of
-passable cells that doesn't cross what's kept of the route since its last pin.
+These are proved. "Can reach" means within the budget, by any chain of passable cells that doesn't
+cross what's kept of the route since its last pin.
+- Every call ends, and none panics, on any board and with any cell or point.
+- A board has the layout, the size and the costs that you gave it.
 - The route always begins at its start, and is a chain of adjacent passable cells. It comes back to
   a cell only with a pin in between.
-- `cost()` is what its cells cost to enter, and is never over the budget.
+- `cost()` is what its cells cost to enter, and is never over the budget. `budget_left()` is the
+  rest.
 - If any beginning of the route that includes its pins can reach the cell given to `point_at`, the
-  route ends there, and keeps the longest such beginning. Otherwise the route is unchanged.
+  route ends there, and keeps the longest such beginning. The way added after it is the cheapest,
+  and of those the shortest. Otherwise the route is unchanged.
 - Pointing at the unpinned part cuts the route off exactly there.
-- `point_at` changes nothing up to the last pin, and `unpin` nothing up to the pin before.
+- The `Outcome` says what happened. `pointer` moves to the cell, unless that's off the board.
+- `press` does all of that for the cell across the side that the key points at. If it points at a
+  corner, the key counts rows and columns.
+- `point_at` and `press` change nothing up to the last pin, and `unpin` nothing up to the pin
+  before.
+- `pin` only adds a pin at the end. `unpin` removes the last pin and the largest loop through it,
+  and then follows the pointer as `point_at` does. `reset` leaves just the start, with the pointer
+  on it.
 - `reachable()` and `range()` have exactly the cells that can be reached, each with its least cost.
+- `pieces()` has a piece for each cell, whose sides face the cells before and after it, and whose
+  shape and pin agree with the route. A U-turn is always at a pin.
 
-The proofs take a cell's cost from `board.cost`. That it returns what you gave the board is only
-tested. So are these: that the way added is the cheapest and then the shortest, which loop `unpin`
-removes, which of the outcomes is reported, the arrow keys, `reset`, `budget_left`, the arrow's
-pieces, and the conversion of points. Most are compared with a slow model, on random boards of every
-layout. Searches aren't proved to end, and some indexes and sums are checked at run time.
+The proofs stop here:
+- They don't cover running out of memory, a panic or an endless loop in your `cost_of`, or a
+  negative cost, budget or size. That's checked at run time where you pass it, and panics.
+- They say that a call ends, and not how soon. A test limits the cells that a search marks on open
+  ground, and test/large.stet prints the times on a million cells.
+- The proof about a board's costs is for a `cost_of` that changes nothing. One that does is tested.
+
+These are only tested: that a way follows the straight line on open ground, that each `Direction`
+points the way that its name says, and the conversion between points and cells, though `cell_at` is
+proved never to return a cell off the board. Random games on every layout also compare all of the
+events and what they return with a slow model.
+
+`stet add` doesn't run these proofs, so it still mentions two loops that may not end. To have them
+proved again in your program, put `claim never panics` and `claim terminates` on your function that
+calls the package. A `must not panic` or `must terminate` line in your program can't use them, and
+is refused.
