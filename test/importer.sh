@@ -11,18 +11,34 @@ stet new . tool empty
 stet add "$package" games/drawroute
 
 cat > src/main.stet <<'END'
-import games/drawroute { Board, Cell, Route }
+import games/drawroute { Board, Cell, Cost, Direction, Layout, Point, Route }
 
-fn hover(edit route: Route, cell: Cell) {
+// Between them, these two make every public call, with any arguments.
+fn begin(layout: Layout, side: Size, cost: Cost?, start: Cell, budget: Cost) -> Route {
   claim never panics
   claim terminates
 
+  Route.new(Board.new(layout, side, side, _ => cost), start, budget)
+}
+
+fn play(edit route: Route, cell: Cell, key: Direction, point: Point) {
+  claim never panics
+  claim terminates
+
+  _ = (route.board.has(cell), route.board.cost(cell))
+  _ = (route.board.cell_at(point), route.board.center(cell))
+  _ = (route.end(), route.cost(), route.budget_left(), route.reachable(), route.range())
+  _ = route.pieces().map(piece => piece.shape())
+  route.unpin()
+  route.pin()
   route.point_at(cell)
+  route.press(key)
+  route.reset()
 }
 
 fn main() {
-  var route = Route.new(Board.new(:square, 5, 3, _ => 1), Cell { x: 0, y: 0 }, 9)
-  hover(edit route, Cell { x: 3, y: 0 })
+  var route = begin(:square, 5, 1, Cell { x: 0, y: 0 }, 9)
+  play(edit route, Cell { x: 3, y: 0 }, :south, Point { x: 0.5, y: 0.5 })
 }
 END
 
