@@ -236,6 +236,8 @@ fn Route.costs_from(self, at: Size) -> Map<Cell, Cost> {
   claim every cell: Cell { result.has(cell) == @can_reach(at, cell) }
   claim every cell, cost in result { @is_least_cost(at, cell, cost) }
 
+  // An importer's proof needs this step, to see that a beginning is within the budget too.
+  proof total_splits(@board, @cells, at)
   spent = @board.cost_along(@cells[..at + 1])
   search.costs_within(@board, @cells[@anchor()..at + 1], @budget - spent, spent)
 }
@@ -283,6 +285,8 @@ fn Route.way_from(self, at: Size, goal: Cell) -> List<Cell>? {
 
   claim if result is none { @none_reach(at, goal) }
 
+  // An importer's proof needs this step, to see that a beginning is within the budget too.
+  proof total_splits(@board, @cells, at)
   allowance = @budget - @board.cost_along(@cells[..at + 1])
   way = search.cheapest_way(@board, @cells[@anchor()..at + 1], allowance, goal)
   proof later_beginnings_reach_less(self, at, goal)
