@@ -26,3 +26,14 @@ test "the largest budget can be spent to the last unit" {
   route.pin()
   expect route.press(each(:east, :west)) == :out_of_reach and route.range().size == 1
 }
+
+test "the README's check accepts a click only if the route ends on the cell that was clicked" {
+  board = Board.new(:square, 5, 3, cell => if cell == Cell { x: 1, y: 1 } { none } else { 1 })
+  var route = Route.new(board, Cell { x: 0, y: 0 }, 3)
+  route.point_at(Cell { x: 2, y: 0 })
+
+  cell = Cell { x: each(-1..=5), y: each(-1..=3) }
+  outcome = route.point_at(cell)
+  is_move = route.end() == route.pointer
+  expect is_move == (outcome is :extended | :shortened | :rerouted | :unchanged)
+}
