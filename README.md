@@ -69,7 +69,8 @@ serves as a preview or an undo step. If the board or the budget changes, make a 
 
 The first two return an `Outcome`. After `:extended`, `:shortened`, `:rerouted` or `:unchanged`, the
 route ends at that cell. After `:out_of_reach`, `:impassable` or `:off_board`, it's as it was, so
-check that `route.end() == route.pointer` before you treat a click as a move.
+before you treat a click on `cell` as a move, check that `route.end() == cell`. Don't use `pointer`
+for that, since a click off the board leaves it where it was.
 
 | To draw | Read |
 |-|-|

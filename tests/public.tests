@@ -34,6 +34,6 @@ test "the README's check accepts a click only if the route ends on the cell that
 
   cell = Cell { x: each(-1..=5), y: each(-1..=3) }
   outcome = route.point_at(cell)
-  is_move = route.end() == route.pointer
+  is_move = route.end() == cell
   expect is_move == (outcome is :extended | :shortened | :rerouted | :unchanged)
 }
