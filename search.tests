@@ -63,6 +63,12 @@ test "across open ground, a search marks only the cells beside its way" {
   expect marks.has(goal) and marks.size <= 4 * grid.distance(layout, at(0, 0), goal)
 }
 
+test "a step from free ground onto a cell with a cost marks only the cells beside it" {
+  board = Board.new(:square, 60, 60, cell => if cell == at(31, 30) { 1 } else { 0 })
+  marks = Search(board, [at(30, 30)], 9, at(31, 30)).explore()
+  expect marks.has(at(31, 30)) and marks.size <= 5
+}
+
 test "hexagons have slanting steps" {
   board = board_of(["111", "111", "111"], :hex_odd_rows)
   expect way(board, [at(0, 0)], 2, at(1, 2)) == "0,0 0,1 1,2"
