@@ -1,3 +1,4 @@
+import random
 import ./grid { Layout }
 import ./helpers { at, board_of, listed }
 
@@ -67,6 +68,45 @@ test "a step from free ground onto a cell with a cost marks only the cells besid
   board = Board.new(:square, 60, 60, cell => if cell == at(31, 30) { 1 } else { 0 })
   marks = Search(board, [at(30, 30)], 9, at(31, 30)).explore()
   expect marks.has(at(31, 30)) and marks.size <= 5
+}
+
+// Makes a board of 15 by 15 cells. Most have the least cost, and the rest are dearer or are walls.
+fn patchy_board(layout: Layout, seed: u32) -> Board {
+  var rng = random.new(seed)
+  least = rng.below(3)
+  Board.new(layout, 15, 15, cell => match rng.below(8) {
+    0 if cell != at(7, 7) => none
+    1 | 2 => least + rng.below(1000)
+    else => least
+  })
+}
+
+test "whatever the ground, a step looks no further than one cell" (
+  layout: Layout,
+  seed: u32,
+  allowance: Cost,
+) {
+  (board, start) = (patchy_board(layout, seed), at(7, 7))
+  for goal in grid.neighbors(layout, start) {
+    price = board.cost(goal) else continue
+    marks = Search(board, [start], allowance, goal).explore()
+    expect marks.has(goal) == (price <= allowance)
+    expect marks.all((cell, _) => grid.distance(layout, start, cell) <= 1)
+  }
+}
+
+// Every way to the goal has to pay for it, so its cost is no reason to look for another.
+test "a dearer goal makes a search mark no more cells" (layout: Layout, seed: u32, extra: u16) {
+  (board, start) = (patchy_board(layout, seed), at(7, 7))
+  for goal in [at(0, 0), at(9, 7), at(4, 12)] {
+    price = board.cost(goal) else continue
+    dearer = Board.new(layout, 15, 15, cell => {
+      if cell == goal { price + extra } else { board.cost(cell) }
+    })
+
+    marks = Search(board, [start], Int.max_value(), goal).explore()
+    expect Search(dearer, [start], Int.max_value(), goal).explore().size <= marks.size
+  }
 }
 
 test "hexagons have slanting steps" {
