@@ -91,12 +91,17 @@ internal fn Board.cost_along(self, chain: [Cell]) -> Cost {
   total
 }
 
-// Returns an amount that no way between two cells can cost less than.
+// Returns an amount that no way from a to b can cost less than. Its last step has to pay for b.
+// Without that, a search for a dear cell would first try all of the cheaper ground around it.
 internal fn Board.least_cost_between(self, a: Cell, b: Cell) -> i128 {
   proved require @has(a) and @has(b)
   claim result == @estimate(a, b)
 
-  i128(@least_cost) * grid.distance(@layout, a, b)
+  steps = grid.distance(@layout, a, b)
+  if steps == 0 { return 0 }
+
+  // No way leads to an impassable cell, so any amount is right for one.
+  i128(@least_cost) * (steps - 1) + (@cost(b) else 0)
 }
 
 // Claims are written in these terms.
@@ -121,7 +126,8 @@ pub spec fn Board.total(self, cells: [Cell]) -> Int {
 pub spec fn Board.estimate(self, a: Cell, b: Cell) -> Int {
   claim result >= 0 and (a != b or result == 0)
 
-  @least_cost * grid.steps_between(@layout, a, b)
+  steps = grid.steps_between(@layout, a, b)
+  if steps == 0 { 0 } else { @least_cost * (steps - 1) + @price(b) }
 }
 
 pub proof fn a_step_costs_what_it_gains(board: Board, from: Cell, to: Cell, goal: Cell) {

@@ -24,8 +24,9 @@ test "a cell off the board is impassable" {
   expect not board.has(cell) and board.cost(cell) is none
 }
 
-test "the least cost between two cells goes by the cheapest cell" {
+test "the least cost between two cells goes by the last cell and the cheapest" {
   expect board_of(["9#9", "992"]).least_cost_between(at(0, 0), at(2, 1)) == 6
+  expect board_of(["9#9", "992"]).least_cost_between(at(2, 1), at(0, 0)) == 13
 
   dearest = Board.new(:square, 3, 1, _ => Int.max_value())
   expect dearest.least_cost_between(at(0, 0), at(2, 0)) == 2 * i128(Int.max_value())

@@ -38,6 +38,16 @@ fn rough_ground() {
   time_move("reroute across rough hexagons", edit route, at(0, last), :rerouted)
 }
 
+// The floor is free, apart from one row.
+fn dear_steps() {
+  board = Board.new(:square, side, side, cell => if cell.y == 500 { 1 } else { 0 })
+  var route = Route.new(board, at(0, 500), plenty)
+  timed("trace 1,000 steps beside free ground", () => {
+    for _ in 0..last { route.press(:east) }
+    route.cost() == last
+  })
+}
+
 // The route is a wall across the board, so each search from beyond the gap floods half of it.
 fn fenced_in() {
   board = Board.new(:square, side, side, cell => {
@@ -83,6 +93,7 @@ fn main() {
   game_sized()
   open_ground()
   rough_ground()
+  dear_steps()
   fenced_in()
   maze()
 }
