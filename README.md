@@ -104,9 +104,9 @@ cross what's kept of the route since its last pin.
   corner, the key counts rows and columns.
 - `point_at` and `press` change nothing up to the last pin, and `unpin` nothing up to the pin
   before.
-- `pin` only adds a pin at the end. `unpin` removes the last pin and the largest loop through it,
-  and then follows the pointer as `point_at` does. `reset` leaves just the start, with the pointer
-  on it.
+- `pin` only adds a pin at the end. `unpin` removes the last pin, and of the loops through it the
+  one that begins first. It then follows the pointer as `point_at` does. `reset` leaves just the
+  start, with the pointer on it.
 - `reachable()` and `range()` have exactly the cells that can be reached, each with its least cost.
 - `pieces()` has a piece for each cell, whose sides face the cells before and after it, and whose
   shape and pin agree with the route. A U-turn is always at a pin.

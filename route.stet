@@ -178,8 +178,8 @@ pub fn Route.unpin(edit self) -> ignorable Bool {
   true
 }
 
-// Removes the last pin, and the largest loop through it, as if the last leg had been traced without
-// the pin and had cut the leg before it.
+// Removes the last pin, and the earliest loop through it, as if the last leg had been traced
+// without the pin and had cut the leg before it.
 fn Route.join_last_legs(edit self) {
   require @pins.size > 0
   claim @is_joined(old self) and @end() == (old self).end()
@@ -346,7 +346,7 @@ pub spec fn Route.is_reported_as(self, before: Route, cell: Cell, outcome: Outco
   is_true and (@end() == cell) == (outcome is :unchanged | :extended | :shortened | :rerouted)
 }
 
-// Whether this is a route without its last pin, and without the largest loop through that pin. It
+// Whether this is a route without its last pin, and without the earliest loop through that pin. It
 // goes on from the first cell of the earlier leg that the last leg visits.
 pub spec fn Route.is_joined(self, before: Route) -> Bool {
   pin = before.anchor()

@@ -153,6 +153,14 @@ test "removing a pin removes the trip out to it and back" {
   expect listed(route.cells) == "0,0 1,0 1,1"
 }
 
+test "of two loops through a pin, the one that begins first is removed, even if it's smaller" {
+  var route = traced(List.filled(6, "1111"), 99, [(0, 1), (3, 1)])
+  route.pin()
+  for (x, y) in [(3, 0), (1, 0), (1, 1), (1, 5), (2, 5), (2, 1)] { route.point_at(at(x, y)) }
+  route.unpin()
+  expect listed(route.cells) == "0,0 0,1 1,1 1,2 1,3 1,4 1,5 2,5 2,4 2,3 2,2 2,1"
+}
+
 test "removing a pin lets the route reach a pointer that was too far" {
   var route = traced(field, 3, [(0, 2)])
   route.pin()
