@@ -78,7 +78,7 @@ for that, since a click off the board leaves it where it was.
 | Its cost | `cost()`, `budget_left()` |
 | The arrow | `pieces()`. Each has a `cell`, the sides of its `entry` and `exit`, `is_pinned`, and a `shape()`: `:dot`, `:tail`, `:straight`, `:bend`, `:u_turn` or `:head` |
 | Where it can still go | `reachable()`, a Map from each cell that the route can go on to, to what it would then cost |
-| Where the pointer can lead it | `range()`, the same from the last pin or the start, so it includes cuts and reroutes |
+| Where the pointer can lead it | `range()`, a Map that also has the cells that take a cut or a reroute. Each has the least that a route through the pins can cost, and a route that keeps a detour costs more |
 
 ## Speed
 A search's work depends on the cells that it looks at, and on the route's length. On a board of 64

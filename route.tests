@@ -189,3 +189,10 @@ test "the reachable cells shrink as the budget is spent, and the range only with
   route.pin()
   expect route.range() == Map.of_pairs([(at(3, 0), 4)])
 }
+
+test "the range has a cell's least cost, and pointing at it costs more if a detour is kept" {
+  var route = traced(field, 9, [(0, 2)])
+  expect route.range().get(at(2, 0)) == 2 and route.reachable().get(at(2, 0)) == 6
+  route.point_at(at(2, 0))
+  expect route.cost() == 6
+}
