@@ -86,6 +86,11 @@ by 64, a jump with its pieces and reachable cells took about 0.1 ms. On a millio
 about 10 µs, and a search of the whole board half a second. A reroute may search about log2 of the
 route's length times, which took 5 s for a route right across a million cells of rough ground.
 
+A step to a neighbor that the budget allows looks no further, whatever the cells cost. But a jump,
+even of two cells into dear ground, may search all that the budget reaches. So may a cell that's out
+of reach, each time that it's pointed at, so on a large board call `point_at` only when the mouse
+enters another cell.
+
 ## What's proved, and what's tested
 These are proved. "Can reach" means within the budget, by any chain of passable cells that doesn't
 cross what's kept of the route since its last pin.
@@ -114,8 +119,8 @@ cross what's kept of the route since its last pin.
 The proofs stop here:
 - They don't cover running out of memory, a panic or an endless loop in your `cost_of`, or a
   negative cost, budget or size. That's checked at run time where you pass it, and panics.
-- They say that a call ends, and not how soon. A test limits the cells that a search marks on open
-  ground, and test/large.stet prints the times on a million cells.
+- They say that a call ends, and not how soon. Tests limit the cells that a search marks for a step,
+  and for a jump on open ground. test/large.stet prints the times on a million cells.
 - The proof about a board's costs is for a `cost_of` that changes nothing. One that does is tested.
 
 These are only tested: that a way follows the straight line on open ground, that each `Direction`
@@ -125,5 +130,5 @@ events and what they return with a slow model.
 
 `stet add` doesn't run these proofs, so it still mentions two loops that may not end. To have them
 proved again in your program, put `claim never panics` and `claim terminates` on your function that
-calls the package. A `must not panic` or `must terminate` line in your program can't use them, and
-is refused.
+calls the package, as test/importer.sh does. A `must not panic` or `must terminate` line in your
+program can't use them, and is refused.
