@@ -80,10 +80,8 @@ internal fn Board.cost_along(self, chain: [Cell]) -> Cost {
 
   var total = 0
   for at in 1..chain.size {
-    // An importer's proof needs these two steps, to see that the sum can't overflow.
+    // An importer's proof needs this step, to see that the sum can't overflow.
     invariant total == @total(chain[..at])
-
-    prove @total(chain[..at + 1]) <= @total(chain)
 
     total += @cost(chain[at]) else never
   }

@@ -1,6 +1,6 @@
 #!/bin/sh
 # Adds the package to a new program, and proves there what README.md says that an importer can.
-# That takes steps which the package's own `stet prove` doesn't need, and `--prune` would delete.
+# That takes a few steps which the package's own proofs don't need, so only this shows one missing.
 set -eu
 
 package=$PWD
