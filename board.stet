@@ -61,6 +61,17 @@ pub fn Board.cost(self, cell: Cell) -> Cost? {
   try row.get(cell.x)
 }
 
+// Returns the cells of the board that share a side with this one, passable or not. A cell that's
+// off the board has none.
+pub fn Board.neighbors(self, cell: Cell) -> List<Cell> {
+  claim every other: Cell { result.has(other) == @are_neighbors(cell, other) }
+
+  if not @has(cell) { return [] }
+  var found = grid.neighbors(@layout, cell)
+  found.retain(other => @has(other))
+  found
+}
+
 // Returns the cell under a mouse or a finger, or none if that's off the board.
 pub fn Board.cell_at(self, point: Point) -> Cell? {
   claim if result is some(cell) { @has(cell) }
@@ -103,6 +114,10 @@ internal fn Board.least_cost_between(self, a: Cell, b: Cell) -> i128 {
 }
 
 // Claims are written in these terms.
+
+pub spec fn Board.are_neighbors(self, a: Cell, b: Cell) -> Bool {
+  @has(a) and @has(b) and grid.are_adjacent(@layout, a, b)
+}
 
 // Whether there's at least one cell, all are passable, and each is adjacent to the one before.
 pub spec fn Board.is_chain(self, cells: [Cell]) -> Bool {

@@ -1,4 +1,4 @@
-import ./helpers { at, board_of }
+import ./helpers { at, board_of, listed }
 
 test "a board has the costs that it was given" {
   board = board_of(["12#", "045"])
@@ -22,6 +22,14 @@ test "a cell off the board is impassable" {
   board = board_of(["111", "111"])
   cell = each(at(-1, 1), at(3, 0), at(0, -1), at(0, 2), at(Int.max_value(), Int.min_value()))
   expect not board.has(cell) and board.cost(cell) is none
+}
+
+test "a cell's neighbors are on the board, and may be impassable" {
+  expect listed(board_of(["1#1", "111"]).neighbors(at(0, 0))) == "1,0 0,1"
+  expect listed(board_of(["111", "111"], :hex_odd_rows).neighbors(at(1, 0))) == "2,0 1,1 0,1 0,0"
+
+  outside = each(at(-1, 0), at(Int.max_value(), Int.min_value()))
+  expect board_of(["11"], each(Layout.all)).neighbors(outside).is_empty()
 }
 
 test "the least cost between two cells goes by the last cell and the cheapest" {
