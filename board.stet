@@ -1,8 +1,8 @@
-// The cells that a route may use, and what each costs to enter.
+// The cells that a route may use, and what each step between them costs.
 import ./grid { Cell, Layout }
 import ./screen { Point }
 
-// What a cell costs to enter, what a route costs, or a budget.
+// What a cell costs to enter, a toll, what a route costs, or a budget.
 pub type Cost = Int where it >= 0
 
 // A rectangle of cells. It never changes, and its copies share their memory.
@@ -13,6 +13,8 @@ pub type Board {
   rows: Frozen<List<List<Cost?>>>,
   // No cell costs less than this, which lets a search skip the ways that can't be afforded.
   least_cost: Cost,
+  // Only the crossings that are closed or have a toll, so a board takes no room for the others.
+  tolls: Frozen<Map<(Cell, Cell), Cost?>>,
 }
   claim @rows.size == @height and every row in @rows { row.size == @width }
   claim every row in @rows {
@@ -21,7 +23,8 @@ pub type Board {
     }
   }
 
-// Asks cost_of what each cell costs to enter. It returns none for one that's impassable.
+// Asks cost_of what each cell costs to enter. It returns none for one that's impassable. Every
+// crossing is open and free.
 pub fn Board.new(layout: Layout, width: Size, height: Size, cost_of: fn(Cell) -> Cost?) -> Board {
   claim result.layout == layout and result.width == width and result.height == height
   claim every cell: Cell {
@@ -32,8 +35,45 @@ pub fn Board.new(layout: Layout, width: Size, height: Size, cost_of: fn(Cell) ->
     }
   }
 
+  claim every from: Cell {
+    every to: Cell {
+      result.toll(from, to) == if result.are_neighbors(from, to) { 0 } else { none }
+    }
+  }
+
   rows = List.filled_by(height, y => List.filled_by(width, x => cost_of(Cell { x, y })))
-  Board { layout, width, height, least_cost: least_cost_in(rows), rows: Frozen.of(rows) }
+  Board {
+    layout,
+    width,
+    height,
+    least_cost: least_cost_in(rows),
+    rows: Frozen.of(rows),
+    tolls: Frozen.of(Map()),
+  }
+}
+
+// Returns this board with new crossings in place of its own. It asks toll_of for the toll from each
+// cell to each of its neighbors, which is 0 for a free crossing, and none for a closed one.
+pub fn Board.with_crossings(self, toll_of: fn(Cell, Cell) -> Cost?) -> Board {
+  claim result.has_cells_of(self)
+  claim every from: Cell {
+    every to: Cell {
+      result.toll(from, to) == if @are_neighbors(from, to) { toll_of(from, to) } else { none }
+    }
+  }
+
+  var tolls = Map<(Cell, Cell), Cost?>()
+  for y in 0..@height {
+    for x in 0..@width {
+      from = Cell { x, y }
+      for to in @neighbors(from) {
+        toll = toll_of(from, to)
+        if toll != 0 { tolls[(from, to)] = toll }
+      }
+    }
+  }
+
+  Board { ..self, tolls: Frozen.of(tolls) }
 }
 
 fn least_cost_in(rows: [List<Cost?>]) -> Cost {
@@ -61,6 +101,19 @@ pub fn Board.cost(self, cell: Cell) -> Cost? {
   try row.get(cell.x)
 }
 
+// Returns the toll for a step from one cell to another, or none if that crossing is closed, or if
+// they aren't neighbors on the board.
+pub fn Board.toll(self, from: Cell, to: Cell) -> Cost? {
+  claim result == if @are_neighbors(from, to) { @neighbor_toll(from, to) } else { none }
+
+  if @neighbors(from).has(to) { @neighbor_toll(from, to) } else { none }
+}
+
+// The same, for cells that are known to be neighbors.
+fn Board.neighbor_toll(self, from: Cell, to: Cell) -> Cost? {
+  if @tolls.get((from, to)) is some(toll) { toll } else { 0 }
+}
+
 // Returns the cells of the board that share a side with this one, passable or not. A cell that's
 // off the board has none.
 pub fn Board.neighbors(self, cell: Cell) -> List<Cell> {
@@ -83,7 +136,19 @@ pub fn Board.cell_at(self, point: Point) -> Cell? {
 // Returns where to draw a cell.
 pub fn Board.center(self, cell: Cell) -> Point { screen.center(@layout, cell) }
 
-// Returns the cost of entering each cell after the first.
+// Returns what a step to an adjacent cell costs, or none if no budget allows it.
+internal fn Board.step_cost(self, from: Cell, to: Cell) -> Cost? {
+  claim if @is_open(from, to) and @step_price(from, to) <= Int.max_value() {
+    result is some(cost) and cost == @step_price(from, to)
+  } else {
+    result is none
+  }
+
+  cost = try @cost(to)
+  try cost.checked_add(try @neighbor_toll(from, to))
+}
+
+// Returns the cost of all of a chain's steps.
 internal fn Board.cost_along(self, chain: [Cell]) -> Cost {
   proved require @is_chain(chain)
   proved require @total(chain) <= Int.max_value()
@@ -94,7 +159,7 @@ internal fn Board.cost_along(self, chain: [Cell]) -> Cost {
     // An importer's proof needs this step, to see that the sum can't overflow.
     invariant total == @total(chain[..at])
 
-    total += @cost(chain[at]) else never
+    total += @step_cost(chain[at - 1], chain[at]) else never
   }
 
   total
@@ -119,21 +184,41 @@ pub spec fn Board.are_neighbors(self, a: Cell, b: Cell) -> Bool {
   @has(a) and @has(b) and grid.are_adjacent(@layout, a, b)
 }
 
-// Whether there's at least one cell, all are passable, and each is adjacent to the one before.
+// Whether two boards have the same layout, size and cell costs.
+pub spec fn Board.has_cells_of(self, other: Board) -> Bool {
+  @layout == other.layout
+    and @width == other.width
+    and @height == other.height
+    and every cell: Cell { @cost(cell) == other.cost(cell) }
+}
+
+// Whether a step to an adjacent cell enters a passable one, by a crossing that isn't closed.
+pub spec fn Board.is_open(self, from: Cell, to: Cell) -> Bool {
+  @cost(to) is not none and @neighbor_toll(from, to) is not none
+}
+
+// Whether there's at least one cell, all are passable, and each is an open step from the one
+// before.
 pub spec fn Board.is_chain(self, cells: [Cell]) -> Bool {
   cells.size > 0
     and (every cell in cells { @cost(cell) is not none })
-    and every i in 1..cells.size { grid.are_adjacent(@layout, cells[i - 1], cells[i]) }
+    and (every i in 1..cells.size { grid.are_adjacent(@layout, cells[i - 1], cells[i]) })
+    and every i in 1..cells.size { @is_open(cells[i - 1], cells[i]) }
 }
 
 pub spec fn Board.price(self, cell: Cell) -> Int { @cost(cell) else 0 }
 
-// What it costs to enter each cell after the first.
+// A step costs the cell that it enters, plus its toll.
+pub spec fn Board.step_price(self, from: Cell, to: Cell) -> Int {
+  @price(to) + (@neighbor_toll(from, to) else 0)
+}
+
+// What all of the steps between these cells cost.
 pub spec fn Board.total(self, cells: [Cell]) -> Int {
   claim result >= 0
 
   if cells.size <= 1 { return 0 }
-  @total(cells[..cells.size - 1]) + @price(cells[cells.size - 1])
+  @total(cells[..cells.size - 1]) + @step_price(cells[cells.size - 2], cells[cells.size - 1])
 }
 
 pub spec fn Board.estimate(self, a: Cell, b: Cell) -> Int {

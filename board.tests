@@ -32,6 +32,36 @@ test "a cell's neighbors are on the board, and may be impassable" {
   expect board_of(["11"], each(Layout.all)).neighbors(outside).is_empty()
 }
 
+test "a crossing is read back as it was given, in each direction" {
+  plain = board_of(["12#"])
+  board = plain.with_crossings((from, to) => if from.x < to.x { 5 + from.x } else { none })
+  expect board.toll(at(0, 0), at(1, 0)) == 5 and board.toll(at(1, 0), at(2, 0)) == 6
+  expect board.toll(at(1, 0), at(0, 0)) is none and board.cost(at(1, 0)) == 2
+
+  for free in [plain, board.with_crossings((_, _) => 0)] {
+    expect free.toll(at(0, 0), at(1, 0)) == 0 and free.toll(at(1, 0), at(0, 0)) == 0
+    expect free.tolls.is_empty()
+  }
+}
+
+test "each crossing is asked for once, and kept" {
+  layout = each(Layout.all)
+  var asked = List<(Cell, Cell)>()
+  board = board_of(["111", "111"], layout).with_crossings((from, to) => {
+    asked.push((from, to))
+    asked.size
+  })
+
+  expect asked.size == if layout is :square { 14 } else { 18 }
+  for i, (from, to) in asked { expect board.toll(from, to) == i + 1 }
+}
+
+test "there's no crossing between cells that aren't neighbors on the board" {
+  board = board_of(["111", "111"])
+  other = each(at(0, 0), at(1, 1), at(2, 0), at(-1, 0), at(Int.max_value(), Int.min_value()))
+  expect board.toll(at(0, 0), other) is none and board.toll(other, at(0, 0)) is none
+}
+
 test "the least cost between two cells goes by the last cell and the cheapest" {
   expect board_of(["9#9", "992"]).least_cost_between(at(0, 0), at(2, 1)) == 6
   expect board_of(["9#9", "992"]).least_cost_between(at(2, 1), at(0, 0)) == 13

@@ -68,7 +68,7 @@ pub fn Route.end(self) -> Cell {
   @cells[@cells.size - 1]
 }
 
-// The starting cell is free, and every other is paid for as it's entered.
+// The starting cell is free, and each step costs the cell that it enters plus its toll.
 pub fn Route.cost(self) -> Cost {
   claim result == @board.total(@cells) and result <= @budget
 

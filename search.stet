@@ -179,12 +179,12 @@ fn Search.expand(self, from: Cell, edit marks: Map<Cell, Mark>, edit leads: Heap
     invariant @are_sound(marks) and @are_marked(leads.items(), marks) and marks.get(from) == here
     invariant is_in_order(leads.items()) and are_ranked(marks)
     invariant @progress(marks, leads.size) <= @progress(old marks, old leads.size)
-    invariant every done in neighbors[..at] { @is_covered(marks, here, done) }
+    invariant every done in neighbors[..at] { @is_covered(marks, from, here, done) }
     invariant every other, mark in marks {
       other == from or @is_handled(marks, leads.items(), other, mark)
     }
 
-    price = @board.cost(cell) else continue
+    price = @board.step_cost(from, cell) else continue
     if price > @allowance - here.cost { continue }
 
     mark = Mark { cost: here.cost + price, steps: here.steps + 1, previous: from }

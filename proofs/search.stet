@@ -17,9 +17,10 @@ spec fn Search.are_sound(self, marks: Map<Cell, Mark>) -> Bool {
 
 spec fn Search.is_sound_step(self, marks: Map<Cell, Mark>, cell: Cell, mark: Mark) -> Bool {
   marks.get(mark.previous) is some(before)
-    and (before.cost + @board.price(cell), before.steps + 1) <= (mark.cost, mark.steps)
+    and (before.cost + @board.step_price(mark.previous, cell), before.steps + 1)
+      <= (mark.cost, mark.steps)
     and grid.are_adjacent(@board.layout, mark.previous, cell)
-    and @board.cost(cell) is not none
+    and @board.is_open(mark.previous, cell)
     and not @taken.has(cell)
 }
 
@@ -61,18 +62,24 @@ spec fn Search.steps_left(self, cell: Cell) -> Int {
   if @goal is some(goal) { grid.steps_between(@board.layout, cell, goal) } else { 0 }
 }
 
-// If a step into a cell is worth taking after the mark `from`, then its mark is at least that good.
-spec fn Search.is_covered(self, marks: Map<Cell, Mark>, from: Mark, cell: Cell) -> Bool {
-  cost = from.cost + @board.price(cell)
-  @board.cost(cell) is none
+// If a step into a cell is worth taking after the mark `here`, then its mark is at least that good.
+spec fn Search.is_covered(
+  self,
+  marks: Map<Cell, Mark>,
+  from: Cell,
+  here: Mark,
+  cell: Cell,
+) -> Bool {
+  cost = here.cost + @board.step_price(from, cell)
+  not @board.is_open(from, cell)
     or @taken.has(cell)
     or cost + @estimate(cell) > @allowance
-    or (marks.get(cell) is some(mark) and is_as_good(mark, cost, from.steps + 1))
+    or (marks.get(cell) is some(mark) and is_as_good(mark, cost, here.steps + 1))
 }
 
 spec fn Search.is_expanded(self, marks: Map<Cell, Mark>, cell: Cell, mark: Mark) -> Bool {
   every next: Cell {
-    if grid.are_adjacent(@board.layout, cell, next) { @is_covered(marks, mark, next) }
+    if grid.are_adjacent(@board.layout, cell, next) { @is_covered(marks, cell, mark, next) }
   }
 }
 

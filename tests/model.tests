@@ -11,6 +11,8 @@ type Model {
   cells: List<Cell>,
   pointer: Cell,
   pins: List<Int> = [],
+  closed: Set<(Cell, Cell)> = Set(),
+  tolls: Map<(Cell, Cell), Int> = Map(),
 }
 
 // Where a cell is drawn, if neighbors are 1 apart.
@@ -67,7 +69,19 @@ fn Model.shape(self, at: Int) -> Shape {
   if (ax - bx).hypot(ay - by) > 1.9 { :straight } else { :bend }
 }
 
-fn Model.cost(self, cells: [Cell]) -> Int { cells[1..].sum(cell => @costs[cell]) }
+fn Model.step_cost(self, from: Cell, to: Cell) -> Int {
+  @costs[to] + (@tolls.get((from, to)) else 0)
+}
+
+fn Model.cost(self, cells: [Cell]) -> Int {
+  var total = 0
+  for i in 1..cells.size { total += @step_cost(cells[i - 1], cells[i]) }
+  total
+}
+
+fn Model.allows(self, from: Cell, to: Cell) -> Bool {
+  @touch(from, to) and @costs.has(to) and not @closed.has((from, to))
+}
 
 fn Model.last_pin(self) -> Int { @pins.last() else 0 }
 
@@ -77,12 +91,13 @@ fn Model.best_routes(self, kept: Int) -> Map<Cell, (Int, Int)> {
   var best = Map.of_pairs([(@cells[kept - 1], (@cost(@cells[..kept]), kept))])
   loop {
     before = copy best
-    for cell, price in @costs {
+    for cell, _ in @costs {
       if @cells[@last_pin()..kept].has(cell) { continue }
       for from, known in before {
-        offer = (known.0 + price, known.1 + 1)
+        if not @allows(from, cell) { continue }
+        offer = (known.0 + @step_cost(from, cell), known.1 + 1)
         is_better = not best.has(cell) or offer < best[cell]
-        if offer.0 <= @budget and is_better and @touch(from, cell) { best[cell] = offer }
+        if offer.0 <= @budget and is_better { best[cell] = offer }
       }
     }
 
@@ -141,7 +156,7 @@ fn Model.reset(edit self) {
 fn Model.expect_matches(self, route: Route) {
   expect route.cells == @cells and route.cost() == @cost(@cells) and route.cost() <= @budget
   expect route.budget_left() == @budget - route.cost()
-  for i in 1..@cells.size { expect @touch(@cells[i - 1], @cells[i]) }
+  for i in 1..@cells.size { expect @allows(@cells[i - 1], @cells[i]) }
   expect route.pointer == @pointer and route.pins.map(pin => Int(pin)) == @pins
   expect Set.of(@cells[@last_pin()..]).size == @cells.size - @last_pin()
 
@@ -179,6 +194,26 @@ fn random_model(layout: Layout, edit rng: random.Rng) -> Model {
   Model { layout, costs, width, height, budget: rng.below(25), cells: [start], pointer: start }
 }
 
+// Closes some crossings and gives others a toll, each direction by itself.
+fn Model.add_obstacles(edit self, edit rng: random.Rng) {
+  cells = @costs.keys()
+  for from in cells {
+    for to in cells.filter(cell => @touch(from, cell)) {
+      match rng.below(8) {
+        0 => @closed.add((from, to))
+        1 | 2 => @tolls[(from, to)] = rng.below(7)
+        else => {}
+      }
+    }
+  }
+}
+
+fn Model.with_obstacles(self, board: Board) -> Board {
+  board.with_crossings((from, to) => {
+    if @closed.has((from, to)) { none } else { @tolls.get((from, to)) else 0 }
+  })
+}
+
 // Most moves are short, so that the route wanders as a traced one does.
 fn cell_near(cell: Cell, edit rng: random.Rng) -> Cell {
   reach = if rng.below(4) == 0 { 5 } else { 1 }
@@ -189,10 +224,15 @@ fn cell_near(cell: Cell, edit rng: random.Rng) -> Cell {
 }
 
 // Takes random turns on a random board, and returns what each `point_at` did.
-fn play(layout: Layout, seed: Int) -> List<Outcome> {
+fn play(layout: Layout, seed: Int, has_obstacles: Bool) -> List<Outcome> {
   var rng = random.new(seed), outcomes = List<Outcome>()
   var model = random_model(layout, edit rng)
-  board = Board.new(layout, model.width, model.height, cell => model.costs.get(cell))
+  var board = Board.new(layout, model.width, model.height, cell => model.costs.get(cell))
+  if has_obstacles {
+    model.add_obstacles(edit rng)
+    board = model.with_obstacles(board)
+  }
+
   var route = Route.new(board, model.cells[0], model.budget)
 
   for _ in 0..60 {
@@ -228,11 +268,15 @@ fn play(layout: Layout, seed: Int) -> List<Outcome> {
   outcomes
 }
 
-test "a route agrees with the model" (layout: Layout, seed: u32) { _ = play(layout, seed) }
+test "a route agrees with the model" (layout: Layout, seed: u32) { _ = play(layout, seed, false) }
+
+test "a route agrees with the model among obstacles" (layout: Layout, seed: u32) {
+  _ = play(layout, seed, true)
+}
 
 test "the model's games meet every outcome often, on every layout" {
-  layout = each(Layout.all)
+  (layout, has_obstacles) = (each(Layout.all), each(false, true))
   var outcomes = List<Outcome>()
-  for seed in 0..100 { outcomes.append(play(layout, seed)) }
+  for seed in 0..100 { outcomes.append(play(layout, seed, has_obstacles)) }
   for outcome in Outcome.all { expect outcomes.count(met => met == outcome) >= 30 }
 }
