@@ -113,10 +113,28 @@ pub fn Route.point_at(edit self, cell: Cell) -> ignorable Outcome {
     return if at == last { :unchanged } else { :shortened }
   }
 
+  // A traced step is kept, even where going round is cheaper.
+  if @board.neighbors(@end()).has(cell) and @cost_after_step(@cost(), cell) is not none {
+    @continue_from(last, [@end(), cell])
+    return :extended
+  }
+
   Branch { at, way } = @last_branch_to(cell) else return :out_of_reach
   proof branch_leaves_at_once(self, at, way)
   @continue_from(at, way)
   if at == last { :extended } else { :rerouted }
+}
+
+// Returns what the route would cost after one more step, into a neighbor of its end that isn't on
+// its last leg. Returns none if that step isn't allowed or can't be afforded.
+fn Route.cost_after_step(self, spent: Cost, cell: Cell) -> Cost? {
+  proved require spent == @board.total(@cells)
+  proved require @board.are_neighbors(@end(), cell) and not @cells[@anchor()..].has(cell)
+  claim (result is not none) == @can_step_to(cell)
+  claim if result is some(cost) { cost == @board.total(@cells + [cell]) }
+
+  step = try @board.step_cost(@end(), cell)
+  if step <= @budget - spent { spent + step } else { none }
 }
 
 // Replaces the route's cells from `at` on with a way that begins there.
@@ -215,10 +233,17 @@ pub fn Route.reachable(self) -> Map<Cell, Cost> {
     result.has(cell) == (cell != @end() and @can_reach(@cells.size - 1, cell))
   }
 
-  claim every cell, cost in result { @is_least_cost(@cells.size - 1, cell, cost) }
+  claim every cell, cost in result { @is_next_cost(cell, cost) }
 
   var costs = @costs_from(@cells.size - 1)
   _ = costs.swap_remove(@end())
+
+  // Pointing at a neighbor takes the step there if it can, which may not be the cheapest way.
+  spent = @cost()
+  for cell in @board.neighbors(@end()) {
+    if costs.has(cell) and @cost_after_step(spent, cell) is some(cost) { costs[cell] = cost }
+  }
+
   costs
 }
 
@@ -313,8 +338,12 @@ pub spec fn Route.has_followed(self, before: Route, cell: Cell) -> Bool {
     }
   }
 
-  // After the longest such beginning comes the cheapest way, and of those the shortest.
-  adds_best_way = every at in 0..before.cells.size {
+  // A step from the end is taken if it can be.
+  keeps_step = not before.can_step_to(cell) or @cells == before.cells + [cell]
+
+  // Otherwise the longest such beginning is followed by the cheapest way, and of those the
+  // shortest.
+  adds_best_way = before.can_step_to(cell) or every at in 0..before.cells.size {
     if before.can_reach(at, cell) and before.none_reach(at + 1, cell) {
       at < @cells.size and before.is_best_way(at, @cells[at..])
     }
@@ -326,6 +355,7 @@ pub spec fn Route.has_followed(self, before: Route, cell: Cell) -> Bool {
   keeps_pins
     and is_cut
     and keeps_beginning
+    and keeps_step
     and adds_best_way
     and is_kept
     and @pointer == if @board.has(cell) { cell } else { before.pointer }
@@ -375,6 +405,11 @@ pub spec fn Route.can_follow(self, at: Int, way: [Cell]) -> Bool {
     )
 }
 
+// Whether a single step from the route's end into a cell is allowed and affordable.
+pub spec fn Route.can_step_to(self, cell: Cell) -> Bool {
+  @can_follow(@cells.size - 1, [@end(), cell])
+}
+
 // Whether the route's cells up to `at` can be continued to a goal, by any way at all.
 pub spec fn Route.can_reach(self, at: Int, goal: Cell) -> Bool {
   any way: search.Way { @can_follow(at, way.cells) and way.cells.last() == goal }
@@ -407,6 +442,12 @@ pub spec fn Route.is_least_cost(self, at: Int, goal: Cell, cost: Int) -> Bool {
         onward <= @board.total(way.cells)
       }
     }
+}
+
+// Whether this is what the route costs with a step into a cell, or failing that, the cheapest way.
+pub spec fn Route.is_next_cost(self, cell: Cell, cost: Int) -> Bool {
+  if @can_step_to(cell) { return cost == @board.total(@cells + [cell]) }
+  @is_least_cost(@cells.size - 1, cell, cost)
 }
 
 // Whether there's a pin between every two visits to one cell.

@@ -23,6 +23,33 @@ test "a route goes round a wall if it can, and the pointer passes over it" {
   expect listed(route.cells) == "0,0" and route.pointer == at(1, 0)
 }
 
+test "a traced step wades, and is shown at that price, though going round is cheaper" {
+  var route = Route.new(river(), at(0, 0), 4)
+  expect route.reachable()
+    == Map.of_pairs([(at(0, 1), 1), (at(1, 1), 2), (at(2, 1), 3), (at(1, 0), 4), (at(2, 0), 4)])
+  expect route.range().get(at(1, 0)) == 3
+  expect route.press(:east) == :extended
+  expect listed(route.cells) == "0,0 1,0" and route.cost() == 4
+}
+
+test "a reroute doesn't wade from the beginning that it keeps, if going round is cheaper" {
+  board = Board.new(:square, 3, 3, cell => if cell == at(1, 0) { 9 } else { 1 })
+  var route = Route.new(with_crossing(board, at(0, 1), at(1, 1), 3), at(0, 1), 4)
+  route.press(:north)
+  expect route.point_at(at(1, 1)) == :rerouted
+  expect listed(route.cells) == "0,1 0,2 1,2 1,1"
+}
+
+test "removing a pin wades to a pointer that rests beside the route's end" {
+  // The trip to the west and back leaves too little to wade or to go round.
+  var route = Route.new(with_crossing(field(3, 2), at(1, 0), at(2, 0), 3), at(1, 0), 4)
+  route.press(:west)
+  route.pin()
+  route.press(:east)
+  expect route.press(:east) == :out_of_reach
+  expect route.unpin() and listed(route.cells) == "1,0 2,0" and route.cost() == 4
+}
+
 test "a step that's too dear to wade goes round" {
   var route = Route.new(river(), at(0, 0), 3)
   expect route.reachable().get(at(1, 0)) == 3

@@ -105,6 +105,13 @@ fn Model.best_routes(self, kept: Int) -> Map<Cell, (Int, Int)> {
   }
 }
 
+// Returns what the route would cost with one more step, if that's allowed and affordable.
+fn Model.cost_with_step(self, cell: Cell) -> Int? {
+  if not @allows(@cells[@cells.size - 1], cell) { return none }
+  cost = @cost(@cells + [cell])
+  if cost <= @budget { cost } else { none }
+}
+
 // Makes a move, and returns its outcome. The spec allows any of several equally good ways, so the
 // model checks the one in `actual` and then takes it.
 fn Model.point_at(edit self, cell: Cell, actual: [Cell]) -> Outcome {
@@ -115,6 +122,11 @@ fn Model.point_at(edit self, cell: Cell, actual: [Cell]) -> Outcome {
   if @cells[@last_pin()..].has(cell) {
     while @cells.last() != cell { _ = @cells.pop() }
     return :shortened
+  }
+
+  if @cost_with_step(cell) is not none {
+    @cells.push(cell)
+    return :extended
   }
 
   for kept in reverse @last_pin() + 1..=@cells.size {
@@ -169,7 +181,11 @@ fn Model.expect_matches(self, route: Route) {
     expect piece.shape() == @shape(i)
   }
 
-  onward = @best_routes(@cells.size).filter((cell, _) => cell != route.end())
+  var onward = @best_routes(@cells.size).filter((cell, _) => cell != route.end())
+  for cell in onward.keys() {
+    if @cost_with_step(cell) is some(cost) { onward[cell] = (cost, @cells.size + 1) }
+  }
+
   expect_same_costs(route.reachable(), onward)
   expect_same_costs(route.range(), @best_routes(@last_pin() + 1))
 }
