@@ -15,6 +15,7 @@ pub type Board {
   least_cost: Cost,
   // Only the crossings that are closed or have a toll, so a board takes no room for the others.
   tolls: Frozen<Map<(Cell, Cell), Cost?>>,
+  halting: Frozen<Set<Cell>>,
 }
   claim @rows.size == @height and every row in @rows { row.size == @width }
   claim every row in @rows {
@@ -24,7 +25,7 @@ pub type Board {
   }
 
 // Asks cost_of what each cell costs to enter. It returns none for one that's impassable. Every
-// crossing is open and free.
+// crossing is open and free, and no cell is halting.
 pub fn Board.new(layout: Layout, width: Size, height: Size, cost_of: fn(Cell) -> Cost?) -> Board {
   claim result.layout == layout and result.width == width and result.height == height
   claim every cell: Cell {
@@ -41,6 +42,8 @@ pub fn Board.new(layout: Layout, width: Size, height: Size, cost_of: fn(Cell) ->
     }
   }
 
+  claim every cell: Cell { not result.is_halting(cell) }
+
   rows = List.filled_by(height, y => List.filled_by(width, x => cost_of(Cell { x, y })))
   Board {
     layout,
@@ -49,6 +52,7 @@ pub fn Board.new(layout: Layout, width: Size, height: Size, cost_of: fn(Cell) ->
     least_cost: least_cost_in(rows),
     rows: Frozen.of(rows),
     tolls: Frozen.of(Map()),
+    halting: Frozen.of(Set()),
   }
 }
 
@@ -56,6 +60,7 @@ pub fn Board.new(layout: Layout, width: Size, height: Size, cost_of: fn(Cell) ->
 // cell to each of its neighbors, which is 0 for a free crossing, and none for a closed one.
 pub fn Board.with_crossings(self, toll_of: fn(Cell, Cell) -> Cost?) -> Board {
   claim result.has_cells_of(self)
+  claim every cell: Cell { result.is_halting(cell) == @is_halting(cell) }
   claim every from: Cell {
     every to: Cell {
       result.toll(from, to) == if @are_neighbors(from, to) { toll_of(from, to) } else { none }
@@ -74,6 +79,21 @@ pub fn Board.with_crossings(self, toll_of: fn(Cell, Cell) -> Cost?) -> Board {
   }
 
   Board { ..self, tolls: Frozen.of(tolls) }
+}
+
+// Returns this board with new halting cells in place of its own. A route may enter one, but never
+// goes on from it. A cell that's impassable or off the board isn't marked.
+pub fn Board.with_halting(self, cells: [Cell]) -> Board {
+  claim result.has_cells_of(self)
+  claim every from: Cell {
+    every to: Cell { result.toll(from, to) == @toll(from, to) }
+  }
+
+  claim every cell: Cell {
+    result.is_halting(cell) == (cells.has(cell) and @cost(cell) is not none)
+  }
+
+  Board { ..self, halting: Frozen.of(Set.of(cells.filter(cell => @cost(cell) is not none))) }
 }
 
 fn least_cost_in(rows: [List<Cost?>]) -> Cost {
@@ -113,6 +133,8 @@ pub fn Board.toll(self, from: Cell, to: Cell) -> Cost? {
 fn Board.neighbor_toll(self, from: Cell, to: Cell) -> Cost? {
   if @tolls.get((from, to)) is some(toll) { toll } else { 0 }
 }
+
+pub fn Board.is_halting(self, cell: Cell) -> Bool { @halting.has(cell) }
 
 // Returns the cells of the board that share a side with this one, passable or not. A cell that's
 // off the board has none.
@@ -198,12 +220,13 @@ pub spec fn Board.is_open(self, from: Cell, to: Cell) -> Bool {
 }
 
 // Whether there's at least one cell, all are passable, and each is an open step from the one
-// before.
+// before. Only the first and the last may be halting.
 pub spec fn Board.is_chain(self, cells: [Cell]) -> Bool {
   cells.size > 0
     and (every cell in cells { @cost(cell) is not none })
     and (every i in 1..cells.size { grid.are_adjacent(@layout, cells[i - 1], cells[i]) })
-    and every i in 1..cells.size { @is_open(cells[i - 1], cells[i]) }
+    and (every i in 1..cells.size { @is_open(cells[i - 1], cells[i]) })
+    and every i in 1..cells.size - 1 { not @is_halting(cells[i]) }
 }
 
 pub spec fn Board.price(self, cell: Cell) -> Int { @cost(cell) else 0 }

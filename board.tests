@@ -62,6 +62,26 @@ test "there's no crossing between cells that aren't neighbors on the board" {
   expect board.toll(at(0, 0), other) is none and board.toll(other, at(0, 0)) is none
 }
 
+test "halting marks are read back, and replace the earlier ones" {
+  board = board_of(["111"]).with_halting([at(2, 0), at(0, 0), at(2, 0)])
+  expect board.is_halting(at(0, 0)) and not board.is_halting(at(1, 0))
+
+  moved = board.with_halting([at(1, 0)])
+  expect moved.is_halting(at(1, 0)) and not moved.is_halting(at(0, 0))
+}
+
+test "marking a cell that's impassable or off the board changes nothing" {
+  board = board_of(["1#"])
+  expect board.with_halting([at(1, 0), at(2, 0), at(Int.min_value(), 0)]) == board
+}
+
+test "crossings and halting cells can be given in either order" {
+  (board, cells) = (board_of(["11"]), [at(1, 0)])
+  both = board.with_halting(cells).with_crossings((_, _) => 2)
+  expect both.is_halting(at(1, 0)) and both.toll(at(0, 0), at(1, 0)) == 2
+  expect both == board.with_crossings((_, _) => 2).with_halting(cells)
+}
+
 test "the least cost between two cells goes by the last cell and the cheapest" {
   expect board_of(["9#9", "992"]).least_cost_between(at(0, 0), at(2, 1)) == 6
   expect board_of(["9#9", "992"]).least_cost_between(at(2, 1), at(0, 0)) == 13

@@ -22,6 +22,7 @@ pub type Route {
   claim every i, pin in @pins {
     0 < pin < @cells.size and every j in 0..i { @pins[j] < pin }
   }
+  claim every pin in @pins { not @board.is_halting(@cells[pin]) }
   claim repeats_only_across_pins(@cells, @pins)
   claim @board.has(@pointer)
   claim every method {
@@ -81,6 +82,13 @@ pub fn Route.budget_left(self) -> Cost {
   @budget - @cost()
 }
 
+// Whether the route has entered a halting cell, and so can't go on from its end.
+pub fn Route.is_halted(self) -> Bool {
+  claim result == @halts_at(@cells.size - 1)
+
+  @cells.size > 1 and @board.is_halting(@end())
+}
+
 // Returns the arrow's pieces, one for each of the route's cells.
 pub fn Route.pieces(self) -> List<Piece> {
   claim result.size == @cells.size
@@ -133,6 +141,7 @@ fn Route.cost_after_step(self, spent: Cost, cell: Cell) -> Cost? {
   claim (result is not none) == @can_step_to(cell)
   claim if result is some(cost) { cost == @board.total(@cells + [cell]) }
 
+  if @is_halted() { return none }
   step = try @board.step_cost(@end(), cell)
   if step <= @budget - spent { spent + step } else { none }
 }
@@ -160,14 +169,15 @@ pub fn Route.press(edit self, key: Direction) -> ignorable Outcome {
 }
 
 // Makes the route's end a waypoint, so that the pointer can't change the route up to there. Returns
-// false, and does nothing, if the route ends at its start or at a pin.
+// false, and does nothing, if the route ends at its start or at a pin, or is halted.
 pub fn Route.pin(edit self) -> ignorable Bool {
-  claim @cells == old @cells and result == (@cells.size - 1 > (old self).anchor())
+  claim @cells == old @cells
+  claim result == (@cells.size - 1 > (old self).anchor() and not (old self).is_halted())
   claim @pins == if result { old @pins + [@cells.size - 1] } else { old @pins }
   claim @pointer == old @pointer
 
   last = @cells.size - 1
-  if last == @anchor() { return false }
+  if last == @anchor() or @is_halted() { return false }
   @pins.push(last)
   true
 }
@@ -235,6 +245,9 @@ pub fn Route.reachable(self) -> Map<Cell, Cost> {
 
   claim every cell, cost in result { @is_next_cost(cell, cost) }
 
+  claim not @is_halted() or result.is_empty()
+
+  if @is_halted() { return Map() }
   var costs = @costs_from(@cells.size - 1)
   _ = costs.swap_remove(@end())
 
@@ -258,6 +271,7 @@ pub fn Route.range(self) -> Map<Cell, Cost> {
 
 fn Route.costs_from(self, at: Size) -> Map<Cell, Cost> {
   require @anchor() <= at < @cells.size
+  proved require not @halts_at(at)
   claim every cell: Cell { result.has(cell) == @can_reach(at, cell) }
   claim every cell, cost in result { @is_least_cost(at, cell, cost) }
 
@@ -272,7 +286,7 @@ data Branch { at: Size, way: List<Cell> }
 
 // Finds the longest beginning of the route that can still reach a goal that isn't on its last leg.
 fn Route.last_branch_to(self, goal: Cell) -> Branch? {
-  proved require @board.has(goal)
+  proved require @board.has(goal) and goal != @end()
   claim if result is some(branch) {
     @is_branch_to(branch, goal) and @none_reach(branch.at + 1, goal)
   }
@@ -280,7 +294,7 @@ fn Route.last_branch_to(self, goal: Cell) -> Branch? {
   claim if result is none { @none_reach(@anchor(), goal) }
 
   last = @cells.size - 1
-  if @way_from(last, goal) is some(way) { return Branch { at: last, way } }
+  if not @is_halted() and @way_from(last, goal) is some(way) { return Branch { at: last, way } }
   if last == @anchor() { return none }
 
   // If one beginning can reach the goal then so can each shorter one, by following the route. So a
@@ -303,7 +317,7 @@ fn Route.last_branch_to(self, goal: Cell) -> Branch? {
 // Returns the cheapest way to the goal that could follow the route's cells up to `at`.
 fn Route.way_from(self, at: Size, goal: Cell) -> List<Cell>? {
   require @anchor() <= at < @cells.size
-  proved require @board.has(goal)
+  proved require @board.has(goal) and not @halts_at(at)
   claim if result is some(way) {
     @is_best_way(at, way) and way[way.size - 1] == goal and search.has_no_repeats(way)
   }
@@ -393,10 +407,16 @@ pub spec fn Route.is_joined(self, before: Route) -> Bool {
     }
 }
 
-// Whether a way may replace the route's cells from `at` on. It keeps the pins and the budget, and
-// doesn't cross what's left of the last leg.
+// Whether the route's cell at `at` is a halting one that it entered, and didn't just start on.
+pub spec fn Route.halts_at(self, at: Int) -> Bool {
+  0 < at < @cells.size and @board.is_halting(@cells[at])
+}
+
+// Whether a way may replace the route's cells from `at` on. It keeps the pins and the budget,
+// doesn't go on from where the route halts, and doesn't cross what's left of the last leg.
 pub spec fn Route.can_follow(self, at: Int, way: [Cell]) -> Bool {
   @anchor() <= at < @cells.size
+    and (way.size == 1 or not @halts_at(at))
     and search.is_way(
       @board,
       @cells[@anchor()..at + 1],

@@ -1,5 +1,6 @@
 // Finds the cheapest way on from the end of a leg, which is the part of a route since its last pin.
-// A way begins with the leg's last cell, and then never enters the leg.
+// A way begins with the leg's last cell, and then never enters the leg. It may leave that cell even
+// if it's halting, so a route that has halted doesn't search from its end.
 //
 // This is the A* algorithm. It keeps its marks in a Map, so its work depends on the cells that it
 // looks at, and not on the size of the board.
@@ -173,6 +174,8 @@ fn Search.expand(self, from: Cell, edit marks: Map<Cell, Mark>, edit leads: Heap
   claim are_ranked(marks)
   claim @progress(marks, leads.size) <= @progress(old marks, old leads.size)
 
+  if @halts_at(from) { return }
+
   here = marks[from]
   neighbors = grid.neighbors(@board.layout, from)
   for at, cell in neighbors {
@@ -196,6 +199,8 @@ fn Search.expand(self, from: Cell, edit marks: Map<Cell, Mark>, edit leads: Heap
     leads.push(@lead_at(cell, mark), comes_first)
   }
 }
+
+fn Search.halts_at(self, cell: Cell) -> Bool { @board.is_halting(cell) and cell != @start }
 
 fn is_better(a: Mark, b: Mark) -> Bool {
   a.cost < b.cost or (a.cost == b.cost and a.steps < b.steps)

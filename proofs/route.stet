@@ -15,6 +15,7 @@ proof fn total_splits(board: Board, cells: [Cell], at: Int) {
 
 proof fn splice(board: Board, cells: [Cell], at: Int, way: [Cell]) {
   require 0 <= at < cells.size, board.is_chain(cells), board.is_chain(way), way[0] == cells[at]
+  require at == 0 or way.size == 1 or not board.is_halting(cells[at])
   claim board.is_chain(cells[..at] + way)
   claim board.total(cells[..at] + way) == board.total(cells[..at + 1]) + board.total(way)
 }

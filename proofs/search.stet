@@ -21,6 +21,7 @@ spec fn Search.is_sound_step(self, marks: Map<Cell, Mark>, cell: Cell, mark: Mar
       <= (mark.cost, mark.steps)
     and grid.are_adjacent(@board.layout, mark.previous, cell)
     and @board.is_open(mark.previous, cell)
+    and not @halts_at(mark.previous)
     and not @taken.has(cell)
 }
 
@@ -78,7 +79,7 @@ spec fn Search.is_covered(
 }
 
 spec fn Search.is_expanded(self, marks: Map<Cell, Mark>, cell: Cell, mark: Mark) -> Bool {
-  every next: Cell {
+  @halts_at(cell) or every next: Cell {
     if grid.are_adjacent(@board.layout, cell, next) { @is_covered(marks, cell, mark, next) }
   }
 }

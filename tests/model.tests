@@ -13,6 +13,7 @@ type Model {
   pins: List<Int> = [],
   closed: Set<(Cell, Cell)> = Set(),
   tolls: Map<(Cell, Cell), Int> = Map(),
+  halting: List<Cell> = [],
 }
 
 // Where a cell is drawn, if neighbors are 1 apart.
@@ -83,6 +84,11 @@ fn Model.allows(self, from: Cell, to: Cell) -> Bool {
   @touch(from, to) and @costs.has(to) and not @closed.has((from, to))
 }
 
+// Whether a route of this many cells has entered a halting one, if it ends here.
+fn Model.halts(self, end: Cell, size: Int) -> Bool { size > 1 and @halting.has(end) }
+
+fn Model.is_halted(self) -> Bool { @halts(@cells[@cells.size - 1], @cells.size) }
+
 fn Model.last_pin(self) -> Int { @pins.last() else 0 }
 
 // Returns the least cost and size of a route to each cell, if it begins with the first `kept`
@@ -94,7 +100,7 @@ fn Model.best_routes(self, kept: Int) -> Map<Cell, (Int, Int)> {
     for cell, _ in @costs {
       if @cells[@last_pin()..kept].has(cell) { continue }
       for from, known in before {
-        if not @allows(from, cell) { continue }
+        if @halts(from, known.1) or not @allows(from, cell) { continue }
         offer = (known.0 + @step_cost(from, cell), known.1 + 1)
         is_better = not best.has(cell) or offer < best[cell]
         if offer.0 <= @budget and is_better { best[cell] = offer }
@@ -107,7 +113,7 @@ fn Model.best_routes(self, kept: Int) -> Map<Cell, (Int, Int)> {
 
 // Returns what the route would cost with one more step, if that's allowed and affordable.
 fn Model.cost_with_step(self, cell: Cell) -> Int? {
-  if not @allows(@cells[@cells.size - 1], cell) { return none }
+  if @is_halted() or not @allows(@cells[@cells.size - 1], cell) { return none }
   cost = @cost(@cells + [cell])
   if cost <= @budget { cost } else { none }
 }
@@ -142,7 +148,7 @@ fn Model.point_at(edit self, cell: Cell, actual: [Cell]) -> Outcome {
 }
 
 fn Model.pin(edit self) -> Bool {
-  if @cells.size == 1 or @pins.has(@cells.size - 1) { return false }
+  if @cells.size == 1 or @pins.has(@cells.size - 1) or @is_halted() { return false }
   @pins.push(@cells.size - 1)
   true
 }
@@ -169,6 +175,8 @@ fn Model.expect_matches(self, route: Route) {
   expect route.cells == @cells and route.cost() == @cost(@cells) and route.cost() <= @budget
   expect route.budget_left() == @budget - route.cost()
   for i in 1..@cells.size { expect @allows(@cells[i - 1], @cells[i]) }
+  for size in 1..@cells.size { expect not @halts(@cells[size - 1], size) }
+  expect route.is_halted() == @is_halted()
   expect route.pointer == @pointer and route.pins.map(pin => Int(pin)) == @pins
   expect Set.of(@cells[@last_pin()..]).size == @cells.size - @last_pin()
 
@@ -210,10 +218,12 @@ fn random_model(layout: Layout, edit rng: random.Rng) -> Model {
   Model { layout, costs, width, height, budget: rng.below(25), cells: [start], pointer: start }
 }
 
-// Closes some crossings and gives others a toll, each direction by itself.
+// Closes some crossings and gives others a toll, each direction by itself. Marks some cells as
+// halting, which may include the start.
 fn Model.add_obstacles(edit self, edit rng: random.Rng) {
   cells = @costs.keys()
   for from in cells {
+    if rng.below(6) == 0 { @halting.push(from) }
     for to in cells.filter(cell => @touch(from, cell)) {
       match rng.below(8) {
         0 => @closed.add((from, to))
@@ -225,7 +235,7 @@ fn Model.add_obstacles(edit self, edit rng: random.Rng) {
 }
 
 fn Model.with_obstacles(self, board: Board) -> Board {
-  board.with_crossings((from, to) => {
+  board.with_halting(@halting).with_crossings((from, to) => {
     if @closed.has((from, to)) { none } else { @tolls.get((from, to)) else 0 }
   })
 }
