@@ -69,9 +69,41 @@ pub fn Board.with_crossings(self, toll_of: fn(Cell, Cell) -> Cost?) -> Board {
 
   var tolls = Map<(Cell, Cell), Cost?>()
   for y in 0..@height {
+    invariant every a: Cell {
+      every b: Cell {
+        if @are_neighbors(a, b) and a.y < y {
+          toll_in(tolls, a, b) == toll_of(a, b)
+        } else {
+          not tolls.has((a, b))
+        }
+      }
+    }
+
     for x in 0..@width {
+      invariant every a: Cell {
+        every b: Cell {
+          if @are_neighbors(a, b) and (a.y, a.x) < (y, x) {
+            toll_in(tolls, a, b) == toll_of(a, b)
+          } else {
+            not tolls.has((a, b))
+          }
+        }
+      }
+
       from = Cell { x, y }
-      for to in @neighbors(from) {
+      neighbors = @neighbors(from)
+      for at, to in neighbors {
+        invariant every a: Cell {
+          every b: Cell {
+            if @are_neighbors(a, b)
+                and ((a.y, a.x) < (y, x) or (a == from and neighbors[..at].has(b))) {
+              toll_in(tolls, a, b) == toll_of(a, b)
+            } else {
+              not tolls.has((a, b))
+            }
+          }
+        }
+
         toll = toll_of(from, to)
         if toll != 0 { tolls[(from, to)] = toll }
       }
@@ -181,6 +213,7 @@ internal fn Board.cost_along(self, chain: [Cell]) -> Cost {
     // An importer's proof needs this step, to see that the sum can't overflow.
     invariant total == @total(chain[..at])
 
+    proof total_splits(self, chain, at)
     total += @step_cost(chain[at - 1], chain[at]) else never
   }
 
@@ -256,4 +289,15 @@ pub proof fn a_step_costs_what_it_gains(board: Board, from: Cell, to: Cell, goal
   claim board.estimate(from, goal) <= board.price(to) + board.estimate(to, goal)
 
   grid.a_step_gains_at_most_one(board.layout, from, to, goal)
+}
+
+spec fn toll_in(tolls: Map<(Cell, Cell), Cost?>, from: Cell, to: Cell) -> Cost? {
+  if tolls.get((from, to)) is some(toll) { toll } else { 0 }
+}
+
+pub proof fn total_splits(board: Board, cells: [Cell], at: Int) {
+  require 0 <= at < cells.size
+  claim board.total(cells) == board.total(cells[..at + 1]) + board.total(cells[at..])
+
+  if at < cells.size - 1 { total_splits(board, cells[..cells.size - 1], at) }
 }

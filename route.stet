@@ -2,7 +2,7 @@
 part proofs/route
 
 import ./arrow { Piece }
-import ./board { Board, Cost }
+import ./board { Board, Cost, total_splits }
 import ./grid { Cell, Direction }
 import ./search
 
@@ -253,7 +253,18 @@ pub fn Route.reachable(self) -> Map<Cell, Cost> {
 
   // Pointing at a neighbor takes the step there if it can, which may not be the cheapest way.
   spent = @cost()
-  for cell in @board.neighbors(@end()) {
+  neighbors = @board.neighbors(@end())
+  spec least = costs
+  for at, cell in neighbors {
+    invariant every other: Cell { costs.has(other) == least.has(other) }
+    invariant every other, cost in costs {
+      if neighbors[..at].has(other) and @can_step_to(other) {
+        cost == @board.total(@cells + [other])
+      } else {
+        cost == least[other]
+      }
+    }
+
     if costs.has(cell) and @cost_after_step(spent, cell) is some(cost) { costs[cell] = cost }
   }
 

@@ -6,13 +6,6 @@ spec fn Route.is_branch_to(self, branch: Branch, goal: Cell) -> Bool {
     and search.has_no_repeats(branch.way)
 }
 
-proof fn total_splits(board: Board, cells: [Cell], at: Int) {
-  require 0 <= at < cells.size
-  claim board.total(cells) == board.total(cells[..at + 1]) + board.total(cells[at..])
-
-  if at < cells.size - 1 { total_splits(board, cells[..cells.size - 1], at) }
-}
-
 proof fn splice(board: Board, cells: [Cell], at: Int, way: [Cell]) {
   require 0 <= at < cells.size, board.is_chain(cells), board.is_chain(way), way[0] == cells[at]
   require at == 0 or way.size == 1 or not board.is_halting(cells[at])
