@@ -1,0 +1,38 @@
+// What a player relies on, said only with the calls that a game makes.
+import ./drawroute { Board, Cell, Route }
+
+pub proof fn a_route_takes_no_closed_crossing(route: Route, at: Int) {
+  require 0 < at < route.cells.size
+  claim route.board.toll(route.cells[at - 1], route.cells[at]) is not none
+}
+
+pub proof fn a_route_ends_in_any_halting_cell_that_it_enters(route: Route, at: Int) {
+  require 0 < at < route.cells.size, route.board.is_halting(route.cells[at])
+  claim at == route.cells.size - 1 and route.is_halted()
+}
+
+pub proof fn a_route_costs_its_cells_and_tolls(route: Route) {
+  claim route.cost() == cells_and_tolls(route.board, route.cells) and route.cost() <= route.budget
+
+  the_total_is_cells_and_tolls(route.board, route.cells)
+}
+
+spec fn cells_and_tolls(board: Board, cells: [Cell]) -> Int {
+  range_list(1, cells.size).sum(at => {
+    (board.cost(cells[at]) else 0) + (board.toll(cells[at - 1], cells[at]) else 0)
+  })
+}
+
+proof fn the_total_is_cells_and_tolls(board: Board, cells: [Cell]) {
+  require board.is_chain(cells)
+  claim board.total(cells) == cells_and_tolls(board, cells)
+
+  if cells.size > 1 { the_total_is_cells_and_tolls(board, cells[..cells.size - 1]) }
+}
+
+pub fn a_reachable_cell_costs_what_was_shown(edit route: Route, cell: Cell) -> Bool {
+  claim result
+
+  shown = route.reachable().get(cell) else return true
+  route.point_at(cell) is :extended and route.end() == cell and route.cost() == shown
+}
