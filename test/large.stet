@@ -74,6 +74,22 @@ fn maze() {
   timed("remove the pin", () => route.unpin() and route.cells.size == 2)
 }
 
+// Every crossing is closed or has a toll, which is the most that a board can hold.
+fn obstacles() {
+  var rng = random.new(1), board = Board.new(:hex_odd_rows, side, side, _ => 1)
+  timed("set six million crossings", () => {
+    board = board.with_crossings((_, _) => if rng.below(10) == 0 { none } else { 1 + rng.below(8) })
+    board.toll(at(0, 0), at(1, 0)) != 0
+  })
+
+  // These leave one gap, at the east end.
+  guards = List.filled_by(side - 10, x => at(x, 500))
+  var route = Route.new(board.with_halting(guards), at(0, 0), plenty)
+  time_move("jump among tolls into a zone of control", edit route, at(0, 500), :extended)
+  time_move("reroute round it", edit route, at(0, 501), :rerouted)
+  timed("list the cells reachable among tolls", () => route.reachable().size > 0)
+}
+
 // For comparison, a board of a large game's size.
 fn game_sized() {
   var rng = random.new(1)
@@ -96,4 +112,5 @@ fn main() {
   dear_steps()
   fenced_in()
   maze()
+  obstacles()
 }
