@@ -24,7 +24,7 @@ fn main() {
 }
 ```
 
-There are two demos to start from. `stet run demo/terminal.stet` draws a route on squares after each
+Start from one of the demos. `stet run demo/terminal.stet` draws a route on squares after each
 of a few events, and `stet run demo/picture.stet > route.svg` follows a mouse across hexagons.
 
 ```
@@ -42,8 +42,9 @@ It goes on, and the detour has to go (cost 13 of 13)
 
 ## The board
 `Board.new(layout, width, height, cost_of)` asks once what each cell costs to enter. A cost is a
-whole number from 0 up, or none for an impassable cell. A negative cost or budget panics, so check a
-number from outside with `Cost.of(n)`. A `Cell` is a column `x` and a row `y`, from the top left.
+whole number from 0 up, or none for an impassable cell. A negative cost, toll or budget panics, so
+check a number from outside with `Cost.of(n)`. A `Cell` is a column `x` and a row `y`, from the top
+left.
 
 | Layout | Cells |
 |-|-|
@@ -54,6 +55,53 @@ number from outside with `Cost.of(n)`. A `Cell` is a column `x` and a row `y`, f
 `board.cell_at(point)` returns the cell under a mouse, and `board.center(cell)` says where to draw
 one. In a `Point`, the centers of two neighbors are 1 apart.
 
+## Walls, rivers, ledges and zones of control
+Each of these calls returns a new board, which shares the cells of the old one. It replaces all of
+the old board's crossings, or all of its marks, and keeps the rest.
+
+| To set | Call | Read it back with |
+|-|-|-|
+| Crossings | `board.with_crossings(toll_of)`, which asks once for the toll from each cell to each neighbor. That's a whole number from 0 up, or none if the crossing is closed | `toll(from, to)`, which is also none if they aren't neighbors |
+| Halting cells | `board.with_halting(cells)`, which skips any that are impassable or off the board | `is_halting(cell)` |
+
+`board.neighbors(cell)` lists the cells beside one, to draw its crossings or to mark its zone.
+
+```stet
+terrain = ground.with_crossings((from, to) => match (from.x, to.x) {
+  (0, 1) | (1, 0) if from.y == 0 => none  // A wall is closed both ways,
+  (4, 3) => none                          // and a ledge only one way.
+  (2, 3) | (3, 2) => 3                    // A river has a toll.
+  else => 0
+})
+
+// When the enemy moves, only this has to be done again.
+board = terrain.with_halting(terrain.neighbors(enemy))
+```
+
+- **A step costs the cell that it enters plus its toll.** A sum too large for an Int is unaffordable.
+- **No route takes a closed crossing.** The pointer passes over one, and the route goes round if it
+  can. Moving back still cuts the route and refunds its tolls, even against a ledge. But walking
+  back after a pin takes real steps, which must be open and paid for.
+- **A traced step is kept.** Pointing at a neighbor of the route's end takes that very step if it's
+  allowed and affordable, so a player can wade where going round is cheaper.
+- **A route may enter a halting cell, but never goes on from it.** Then `route.is_halted()` is true,
+  no cells are still reachable, and `pin()` returns false. Pointing beyond it reroutes. A route may
+  leave a halting cell that it starts on, but halts if it comes back there after a pin.
+
+`stet run demo/obstacles.stet` has a wall `#`, a river `~` with a bridge, and an enemy whose zone is
+in brackets. Each number is what the route would cost if that cell were pointed at next.
+
+```
+The pointer passes over the wall, and the route goes round (cost 4 of 12)
+  v #  >    @ ~  8  [ 8]   E  [12]
+  >    ^    5    6    7  [ 8]  11
+  8    7    6 ~  7    8    9   10
+The route halts beside the enemy (cost 9 of 12, halted)
+  v #  >    > ~  >  [ @]   E  [ .]
+  >    ^    .    .    .  [ .]   .
+  .    .    . ~  .    .    .    .
+```
+
 ## The route
 `Route.new(board, start, budget)` fails with `BadStart` unless the start is passable, so don't mark
 the moving unit's own cell as blocked. The start is free. A route is a plain value, so a copy of it
@@ -61,9 +109,9 @@ serves as a preview or an undo step. If the board or the budget changes, make a 
 
 | Event | What it does |
 |-|-|
-| `point_at(cell)` | Moves the pointer. On the unpinned part of the route, it cuts the route there. Elsewhere it keeps the longest beginning that can reach the cell, and adds the cheapest way from there. |
+| `point_at(cell)` | Moves the pointer. On the unpinned part of the route, it cuts the route there. Beside the route's end, it takes that step if it can. Otherwise it keeps the longest beginning that can reach the cell, and adds the cheapest way from there. |
 | `press(direction)` | Moves the pointer by one cell, in any of eight directions. The four arrow keys work on hexagons too. |
-| `pin()` | Makes the route's end a waypoint. Nothing up to there changes, and the route may now go back over that part. |
+| `pin()` | Makes the route's end a waypoint, unless it's halted. Nothing up to there changes, and the route may now go back over that part. |
 | `unpin()` | Removes the last pin, and any loop through it. The route then follows the pointer again. |
 | `reset()` | Goes back to the start, with no pins. |
 
@@ -74,11 +122,11 @@ for that, since a click off the board leaves it where it was.
 
 | To draw | Read |
 |-|-|
-| The route | `cells`, `end()`, `pointer`, and `pins`, which are positions in `cells` |
+| The route | `cells`, `end()`, `is_halted()`, `pointer`, and `pins`, which are positions in `cells` |
 | Its cost | `cost()`, `budget_left()` |
 | The arrow | `pieces()`. Each has a `cell`, the sides of its `entry` and `exit`, `is_pinned`, and a `shape()`: `:dot`, `:tail`, `:straight`, `:bend`, `:u_turn` or `:head` |
-| Where it can still go | `reachable()`, a Map from each cell that the route can go on to, to what it would then cost |
-| Where the pointer can lead it | `range()`, a Map that also has the cells that take a cut or a reroute. Each has the least that a route through the pins can cost, and a route that keeps a detour costs more |
+| Where it can still go | `reachable()`, a Map from each cell that the route can go on to, to what it would cost if that cell were pointed at next |
+| Where the pointer can lead it | `range()`, a Map that also has the cells that take a cut or a reroute. Each has the least that a route through the pins can cost, and a route that keeps a detour or wades costs more |
 
 ## Speed
 A search's work depends on the cells that it looks at, and on the route's length. On a board of 64
@@ -86,47 +134,60 @@ by 64, a jump with its pieces and reachable cells took about 0.1 ms. On a millio
 about 10 µs, and a search of the whole board half a second. A reroute may search about log2 of the
 route's length times, which took 5 s for a route right across a million cells of rough ground.
 
-A step to a neighbor that the budget allows looks no further, whatever the cells cost. But a jump,
-even of two cells into dear ground, may search all that the budget reaches. So may a cell that's out
-of reach, each time that it's pointed at, so on a large board call `point_at` only when the mouse
-enters another cell.
+A step to a neighbor that's allowed and affordable looks no further, whatever it costs. But a jump,
+even of two cells into dear ground or over a river, may search all that the budget reaches. So may a
+step over a wall, and a cell that's out of reach, each time that it's pointed at, so on a large
+board call `point_at` only when the mouse enters another cell.
+
+A board stores only the crossings that aren't free, and the cells that are marked. With all six
+million crossings of a million hexagons set, `with_crossings` took 1 s and 400 MB, and searches took
+about three times as long.
 
 ## What's proved, and what's tested
-These are proved. "Can reach" means within the budget, by any chain of passable cells that doesn't
-cross what's kept of the route since its last pin.
+These are proved. "Can reach" means within the budget, by any chain of passable cells that takes no
+closed crossing, goes on from no halting cell that the route has entered, and doesn't cross what's
+kept of the route since its last pin.
 - Every call ends, and none panics, on any board and with any cell or point.
-- A board has the layout, the size and the costs that you gave it.
+- A board has the layout, the size, the costs, the crossings and the halting cells that you gave it.
+  `neighbors` has exactly the adjacent cells on the board.
 - The route always begins at its start, and is a chain of adjacent passable cells. It comes back to
   a cell only with a pin in between.
-- `cost()` is what its cells cost to enter, and is never over the budget. `budget_left()` is the
-  rest.
+- It never takes a closed crossing, and never goes on from a halting cell that it entered.
+  `is_halted()` says whether it has entered one.
+- `cost()` is what its cells cost to enter plus its tolls, and is never over the budget.
+  `budget_left()` is the rest.
 - If any beginning of the route that includes its pins can reach the cell given to `point_at`, the
-  route ends there, and keeps the longest such beginning. The way added after it is the cheapest,
-  and of those the shortest. Otherwise the route is unchanged.
+  route ends there, and keeps the longest such beginning. Otherwise the route is unchanged.
+- If one step from the route's end reaches that cell, that step is added. Any other way that's added
+  is the cheapest, and of those the shortest.
 - Pointing at the unpinned part cuts the route off exactly there.
 - The `Outcome` says what happened. `pointer` moves to the cell, unless that's off the board.
 - `press` does all of that for the cell across the side that the key points at. If it points at a
   corner, the key counts rows and columns.
 - `point_at` and `press` change nothing up to the last pin, and `unpin` nothing up to the pin
   before.
-- `pin` only adds a pin at the end. `unpin` removes the last pin, and of the loops through it the
-  one that begins first. It then follows the pointer as `point_at` does. `reset` leaves just the
-  start, with the pointer on it.
-- `reachable()` and `range()` have exactly the cells that can be reached, each with its least cost.
+- `pin` only adds a pin at the end, and refuses a halted route. `unpin` removes the last pin, and of
+  the loops through it the one that begins first. It then follows the pointer as `point_at` does.
+  `reset` leaves just the start, with the pointer on it.
+- `reachable()` and `range()` have exactly the cells that can be reached, each with its least cost,
+  except that `reachable()` counts the step itself where one step reaches a cell.
+- Pointing at a cell in `reachable()` extends the route to it, at exactly the cost shown.
 - `pieces()` has a piece for each cell, whose sides face the cells before and after it, and whose
   shape and pin agree with the route. A U-turn is always at a pin.
 
 The proofs stop here:
-- They don't cover running out of memory, a panic or an endless loop in your `cost_of`, or a
-  negative cost, budget or size. That's checked at run time where you pass it, and panics.
+- They don't cover running out of memory, a panic or an endless loop in your `cost_of` or
+  `toll_of`, or a negative cost, toll, budget or size. That's checked at run time where you pass it,
+  and panics.
 - They say that a call ends, and not how soon. Tests limit the cells that a search marks for a step,
   and for a jump on open ground. test/large.stet prints the times on a million cells.
-- The proof about a board's costs is for a `cost_of` that changes nothing. One that does is tested.
+- The proofs about a board's costs and crossings are for a `cost_of` and a `toll_of` that change
+  nothing. Those that do are tested.
 
 These are only tested: that a way follows the straight line on open ground, that each `Direction`
 points the way that its name says, and the conversion between points and cells, though `cell_at` is
-proved never to return a cell off the board. Random games on every layout also compare all of the
-events and what they return with a slow model.
+proved never to return a cell off the board. Random games on every layout, with and without
+crossings and halting cells, also compare all of the events and what they return with a slow model.
 
 `stet add` doesn't run these proofs, so it still mentions two loops that may not end. To have them
 proved again in your program, put `claim never panics` and `claim terminates` on your function that

@@ -12,6 +12,23 @@ test "the README's example" {
   expect route.cost() == 6 and route.reachable().is_empty()
 }
 
+test "the README's wall, ledge, river and zone of control" {
+  (ground, enemy) = (Board.new(:square, 7, 1, _ => 1), Cell { x: 6, y: 0 })
+  terrain = ground.with_crossings((from, to) => match (from.x, to.x) {
+    (0, 1) | (1, 0) if from.y == 0 => none
+    (4, 3) => none
+    (2, 3) | (3, 2) => 3
+    else => 0
+  })
+
+  board = terrain.with_halting(terrain.neighbors(enemy))
+  var route = Route.new(board, Cell { x: 1, y: 0 }, 99)
+  expect route.point_at(Cell { x: 4, y: 0 }) == :extended and route.cost() == 6
+  expect route.range().size == 5
+  route.pin()
+  expect route.reachable() == Map.of_pairs([(Cell { x: 5, y: 0 }, 7)])
+}
+
 test "a board with no cells has nowhere to start" {
   board = Board.new(:square, each(0, 3), 0, _ => 1)
   expect Route.new(board, Cell { x: 0, y: 0 }, 9) fails BadStart { .. }
