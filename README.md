@@ -78,7 +78,7 @@ terrain = ground.with_crossings((from, to) => match (from.x, to.x) {
 board = terrain.with_halting(terrain.neighbors(enemy))
 ```
 
-- **A step costs the cell that it enters plus its toll.** A sum too large for an Int is unaffordable.
+- **A step costs the cell that it enters plus its toll.** A sum too large to hold is unaffordable.
 - **No route takes a closed crossing.** The pointer passes over one, and the route goes round if it
   can. Moving back still cuts the route and refunds its tolls, even against a ledge. But walking
   back after a pin takes real steps, which must be open and paid for.

@@ -69,40 +69,15 @@ pub fn Board.with_crossings(self, toll_of: fn(Cell, Cell) -> Cost?) -> Board {
 
   var tolls = Map<(Cell, Cell), Cost?>()
   for y in 0..@height {
-    invariant every a: Cell {
-      every b: Cell {
-        if @are_neighbors(a, b) and a.y < y {
-          toll_in(tolls, a, b) == toll_of(a, b)
-        } else {
-          not tolls.has((a, b))
-        }
-      }
-    }
+    invariant @are_kept(tolls, toll_of, Cell { x: 0, y }, [])
 
     for x in 0..@width {
-      invariant every a: Cell {
-        every b: Cell {
-          if @are_neighbors(a, b) and (a.y, a.x) < (y, x) {
-            toll_in(tolls, a, b) == toll_of(a, b)
-          } else {
-            not tolls.has((a, b))
-          }
-        }
-      }
+      invariant @are_kept(tolls, toll_of, Cell { x, y }, [])
 
       from = Cell { x, y }
       neighbors = @neighbors(from)
       for at, to in neighbors {
-        invariant every a: Cell {
-          every b: Cell {
-            if @are_neighbors(a, b)
-                and ((a.y, a.x) < (y, x) or (a == from and neighbors[..at].has(b))) {
-              toll_in(tolls, a, b) == toll_of(a, b)
-            } else {
-              not tolls.has((a, b))
-            }
-          }
-        }
+        invariant @are_kept(tolls, toll_of, from, neighbors[..at])
 
         toll = toll_of(from, to)
         if toll != 0 { tolls[(from, to)] = toll }
@@ -291,8 +266,25 @@ pub proof fn a_step_costs_what_it_gains(board: Board, from: Cell, to: Cell, goal
   grid.a_step_gains_at_most_one(board.layout, from, to, goal)
 }
 
-spec fn toll_in(tolls: Map<(Cell, Cell), Cost?>, from: Cell, to: Cell) -> Cost? {
-  if tolls.get((from, to)) is some(toll) { toll } else { 0 }
+// Whether `tolls` has just the crossings out of the cells before `next`, row by row, and those from
+// `next` to the cells in `done`. It may leave out one that's free.
+spec fn Board.are_kept(
+  self,
+  tolls: Map<(Cell, Cell), Cost?>,
+  toll_of: fn(Cell, Cell) -> Cost?,
+  next: Cell,
+  done: [Cell],
+) -> Bool {
+  every from: Cell {
+    every to: Cell {
+      is_done = (from.y, from.x) < (next.y, next.x) or (from == next and done.has(to))
+      if is_done and @are_neighbors(from, to) {
+        toll_of(from, to) == if tolls.get((from, to)) is some(toll) { toll } else { 0 }
+      } else {
+        not tolls.has((from, to))
+      }
+    }
+  }
 }
 
 pub proof fn total_splits(board: Board, cells: [Cell], at: Int) {
