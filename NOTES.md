@@ -1,10 +1,11 @@
 # Notes
 
 ## Open questions about the spec
-- **Does removing a pin trace a step?** A traced step is kept when the pointer *moves* to a neighbor
-  of the route's end. The pointer may also be resting on one, out of reach, when `unpin` refunds a
-  loop. Here the route then takes that very step if it can, even where going round is cheaper, since
-  `unpin` has always followed the pointer as `point_at` does.
+- **What if a new budget can't pay for the pinned part?** The ticket allows any budget and cuts the
+  route back to what's affordable, but it doesn't mention pins, and rule 9 forbids a cut behind one.
+  Keeping both the pins and that budget would break rule 3. So here that budget is refused:
+  `set_budget` returns false and changes nothing, and the game may remove pins and try again. To
+  have it drop those pins itself, rule 9 would need an exception.
 
 ## Rules that must always hold
 1. My route begins at my starting cell, and is a chain of adjacent passable cells. Squares that
@@ -14,7 +15,8 @@
 4. If the cell that I point at can be reached, the route ends there. If it can't, the route stays
    as it was.
 5. A step that I trace from the route's end is taken if it's allowed and affordable, even where
-   going round is cheaper.
+   going round is cheaper. After a pin is removed, a pointer beside the route's end gets that very
+   step too.
 6. My detours are kept while I can afford them: a reroute keeps the longest beginning of my route
    that can still reach the pointer.
 7. From my last pin on, my route never visits a cell twice. So a beginning can reach the pointer
@@ -28,11 +30,17 @@
 11. Pointing at a cell that's shown as still reachable extends my route to it, at exactly the cost
     shown.
 12. No move of my mouse, and no key, makes the game hang or panic.
+13. If my route ends at the pointer and I can still afford it, a new budget leaves it exactly as I
+    drew it.
+14. Setting the budget that I already have changes nothing.
 
 ## Other rules that a user would notice
 - Of equally cheap ways, the one with the fewest steps is added. On open ground it follows the
   straight line to the pointer.
-- A detour that a reroute dropped doesn't come back when the pointer does.
+- A detour that a reroute dropped doesn't come back when the pointer does, and one that a lower
+  budget dropped doesn't come back with a higher one.
+- A new budget first cuts the route back to its longest beginning that's affordable. Cut or not, the
+  route then follows the pointer, which doesn't move. Starting again keeps the new budget.
 - The pointer may rest on an impassable cell or out of reach, and arrow keys go on from there. It
   passes over closed crossings freely. It never leaves the board: an event off the board changes
   nothing.
