@@ -25,9 +25,8 @@ pub type Route {
   claim every pin in @pins { not @board.is_halting(@cells[pin]) }
   claim repeats_only_across_pins(@cells, @pins)
   claim @board.has(@pointer)
-  claim every method {
-    @cells[0] == old @cells[0] and @budget == old @budget and identical(@board, old @board)
-  }
+  claim every method { @cells[0] == old @cells[0] and identical(@board, old @board) }
+  claim every method except [set_budget] { @budget == old @budget }
 
 // What a move of the pointer did to the route. After the first four, it ends at the pointer. After
 // the others, it's as it was.
@@ -225,6 +224,31 @@ fn Route.join_last_legs(edit self) {
   proof joined_leg_has_no_repeats(@cells, @pins, leaves, rejoins)
   _ = @pins.pop()
   @cells.remove_range(leaves, rejoins)
+}
+
+// Gives the route a new budget. It's cut back to its longest beginning that's affordable, and then
+// follows the pointer. Returns false, and does nothing, if the budget can't pay for the route up to
+// its last pin, since only `unpin` and `reset` may change that part.
+pub fn Route.set_budget(edit self, budget: Cost) -> Bool {
+  if budget == @budget { return true }
+  last = @last_affordable(budget)
+  if last < @anchor() { return false }
+
+  @cells.truncate(last + 1)
+  @budget = budget
+  @point_at(@pointer)
+  true
+}
+
+// Returns the position in `cells` where the longest beginning that a budget can pay for ends.
+fn Route.last_affordable(self, budget: Cost) -> Size {
+  var last = @cells.size - 1, cost = @cost()
+  while cost > budget {
+    cost -= @board.step_cost(@cells[last - 1], @cells[last]) else never
+    last -= 1
+  }
+
+  last
 }
 
 // Starts again, with no pins and the pointer on the starting cell.
