@@ -165,6 +165,15 @@ fn Model.unpin(edit self, actual: [Cell]) -> Bool {
   true
 }
 
+// It follows the pointer even if the budget is the same, where the package does nothing.
+fn Model.set_budget(edit self, budget: Int, actual: [Cell]) -> Bool {
+  if @cost(@cells[..@last_pin() + 1]) > budget { return false }
+  while @cost(@cells) > budget { _ = @cells.pop() }
+  @budget = budget
+  _ = @point_at(@pointer, actual)
+  true
+}
+
 fn Model.reset(edit self) {
   @pointer = @cells[0]
   @cells = [@pointer]
@@ -173,7 +182,7 @@ fn Model.reset(edit self) {
 
 fn Model.expect_matches(self, route: Route) {
   expect route.cells == @cells and route.cost() == @cost(@cells) and route.cost() <= @budget
-  expect route.budget_left() == @budget - route.cost()
+  expect route.budget == @budget and route.budget_left() == @budget - route.cost()
   for i in 1..@cells.size { expect @allows(@cells[i - 1], @cells[i]) }
   for size in 1..@cells.size { expect not @halts(@cells[size - 1], size) }
   expect route.is_halted() == @is_halted()
@@ -249,8 +258,23 @@ fn cell_near(cell: Cell, edit rng: random.Rng) -> Cell {
   }
 }
 
+// Most budgets are near to what the route costs, where they make a difference.
+fn random_budget(route: Route, edit rng: random.Rng) -> Cost {
+  match rng.below(8) {
+    0 => route.budget
+    1 => Int.max_value()
+    2 | 3 => rng.below(25)
+    else => max(route.cost() - 4 + rng.below(9), 0)
+  }
+}
+
 // Takes random turns on a random board, and returns what each `point_at` did.
-fn play(layout: Layout, seed: Int, has_obstacles: Bool) -> List<Outcome> {
+fn play(
+  layout: Layout,
+  seed: Int,
+  has_obstacles: Bool,
+  changes_budget: Bool = false,
+) -> List<Outcome> {
   var rng = random.new(seed), outcomes = List<Outcome>()
   var model = random_model(layout, edit rng)
   var board = Board.new(layout, model.width, model.height, cell => model.costs.get(cell))
@@ -262,7 +286,7 @@ fn play(layout: Layout, seed: Int, has_obstacles: Bool) -> List<Outcome> {
   var route = Route.new(board, model.cells[0], model.budget)
 
   for _ in 0..60 {
-    match rng.below(48) {
+    match rng.below(if changes_budget { 64 } else { 48 }) {
       0..=3 => expect route.pin() == model.pin()
       4..=7 => {
         was_pinned = route.unpin()
@@ -276,6 +300,14 @@ fn play(layout: Layout, seed: Int, has_obstacles: Bool) -> List<Outcome> {
         key = Direction.all[rng.below(8)]
         outcome = route.press(key)
         expect outcome == model.point_at(model.aim(key), route.cells)
+      }
+      48..=63 => {
+        (before, budget) = (route, random_budget(route, edit rng))
+        is_set = route.set_budget(budget)
+        expect is_set == model.set_budget(budget, route.cells)
+        if before.end() == before.pointer and before.cost() <= budget {
+          expect route.cells == before.cells
+        }
       }
       else => {
         cell = cell_near(route.end(), edit rng)
@@ -298,6 +330,10 @@ test "a route agrees with the model" (layout: Layout, seed: u32) { _ = play(layo
 
 test "a route agrees with the model among obstacles" (layout: Layout, seed: u32) {
   _ = play(layout, seed, true)
+}
+
+test "a route agrees with the model as its budget changes" (layout: Layout, seed: u32) {
+  _ = play(layout, seed, each(false, true), changes_budget: true)
 }
 
 test "the model's games meet every outcome often, on every layout" {
