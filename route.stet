@@ -230,6 +230,18 @@ fn Route.join_last_legs(edit self) {
 // follows the pointer. Returns false, and does nothing, if the budget can't pay for the route up to
 // its last pin, since only `unpin` and `reset` may change that part.
 pub fn Route.set_budget(edit self, budget: Cost) -> Bool {
+  claim result == (@board.total((old @cells)[..(old self).anchor() + 1]) <= budget)
+  claim @budget == if result { budget } else { old @budget }
+  claim @pointer == old @pointer and @pins == old @pins
+  claim (old @cells)[..@anchor() + 1].is_prefix_of(@cells)
+  claim if @budget == old @budget {
+    identical(self, old self)
+  } else {
+    any cut: Route {
+      cut.is_cut_to(old self, budget) and @has_followed(cut, @pointer)
+    }
+  }
+
   if budget == @budget { return true }
   last = @last_affordable(budget)
   if last < @anchor() { return false }
@@ -242,8 +254,14 @@ pub fn Route.set_budget(edit self, budget: Cost) -> Bool {
 
 // Returns the position in `cells` where the longest beginning that a budget can pay for ends.
 fn Route.last_affordable(self, budget: Cost) -> Size {
+  claim result < @cells.size
+  claim every at in 0..@cells.size { (@board.total(@cells[..at + 1]) <= budget) == (at <= result) }
+
   var last = @cells.size - 1, cost = @cost()
   while cost > budget {
+    invariant 0 <= last < @cells.size and cost == @board.total(@cells[..last + 1])
+    invariant every at in last + 1..@cells.size { @board.total(@cells[..at + 1]) > budget }
+
     cost -= @board.step_cost(@cells[last - 1], @cells[last]) else never
     last -= 1
   }
@@ -440,6 +458,16 @@ pub spec fn Route.is_joined(self, before: Route) -> Bool {
             and @cells == before.cells[..leaves] + before.cells[rejoins..]
         }
     }
+}
+
+// Whether this is a route with a new budget, and just the longest beginning that it can pay for.
+pub spec fn Route.is_cut_to(self, before: Route, budget: Int) -> Bool {
+  @budget == budget
+    and identical(@board, before.board)
+    and @pins == before.pins
+    and @pointer == before.pointer
+    and @cells.is_prefix_of(before.cells)
+    and every at in @cells.size..before.cells.size { @board.total(before.cells[..at + 1]) > budget }
 }
 
 // Whether the route's cell at `at` is a halting one that it entered, and didn't just start on.

@@ -1,5 +1,5 @@
 // What a player relies on, said only with the calls that a game makes.
-import ./drawroute { Board, Cell, Route }
+import ./drawroute { Board, Cell, Cost, Route }
 
 pub proof fn a_route_takes_no_closed_crossing(route: Route, at: Int) {
   require 0 < at < route.cells.size
@@ -35,4 +35,28 @@ pub fn a_reachable_cell_costs_what_was_shown(edit route: Route, cell: Cell) -> B
 
   shown = route.reachable().get(cell) else return true
   route.point_at(cell) is :extended and route.end() == cell and route.cost() == shown
+}
+
+pub fn a_new_budget_keeps_an_affordable_route_to_the_pointer(
+  edit route: Route,
+  budget: Cost,
+) -> Bool {
+  require route.end() == route.pointer, route.cost() <= budget
+  claim result and route.budget == budget
+  claim route.cells == old route.cells and route.pins == old route.pins
+
+  route.set_budget(budget)
+}
+
+pub fn the_same_budget_changes_nothing(edit route: Route) -> Bool {
+  claim result and identical(route, old route)
+
+  route.set_budget(route.budget)
+}
+
+pub fn no_budget_changes_a_route_up_to_a_pin(edit route: Route, budget: Cost) {
+  claim route.pins == old route.pins
+  claim every pin in route.pins { route.cells[..pin + 1] == (old route.cells)[..pin + 1] }
+
+  _ = route.set_budget(budget)
 }

@@ -30,7 +30,7 @@ fn begin(
   Route.new(board.with_crossings((_, _) => toll).with_halting(halting), start, budget)
 }
 
-fn play(edit route: Route, cell: Cell, key: Direction, point: Point) {
+fn play(edit route: Route, cell: Cell, key: Direction, point: Point, budget: Cost) {
   claim never panics
   claim terminates
 
@@ -44,12 +44,13 @@ fn play(edit route: Route, cell: Cell, key: Direction, point: Point) {
   route.pin()
   route.point_at(cell)
   route.press(key)
+  _ = route.set_budget(budget)
   route.reset()
 }
 
 fn main() {
   var route = begin(:square, 5, 1, 2, [Cell { x: 1, y: 1 }], Cell { x: 0, y: 0 }, 9)
-  play(edit route, Cell { x: 3, y: 0 }, :south, Point { x: 0.5, y: 0.5 })
+  play(edit route, Cell { x: 3, y: 0 }, :south, Point { x: 0.5, y: 0.5 }, 2)
 }
 END
 
