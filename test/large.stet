@@ -36,6 +36,9 @@ fn rough_ground() {
   var route = Route.new(board, at(0, 0), 5000)
   time_move("jump across rough hexagons", edit route, at(last, last), :extended)
   time_move("reroute across rough hexagons", edit route, at(0, last), :rerouted)
+  timed("lower the budget, which reroutes again", () => {
+    route.set_budget(route.cost() - 500) and route.end() == at(0, last)
+  })
 }
 
 // The floor is free, apart from one row.
@@ -69,6 +72,11 @@ fn maze() {
   var route = Route.new(board, at(0, 0), plenty)
   time_move("bridge half a million cells", edit route, at(0, last), :extended)
   timed("list their pieces", () => route.pieces().size == 500_500)
+  timed("cut them all with a budget of 0", () => route.set_budget(0) and route.cells.size == 1)
+  timed("catch up with the largest budget", () => {
+    route.set_budget(Int.max_value()) and route.cells.size == 500_500
+  })
+
   route.pin()
   time_move("return over them", edit route, at(1, 0), :extended)
   timed("remove the pin", () => route.unpin() and route.cells.size == 2)
