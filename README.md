@@ -105,7 +105,7 @@ The route halts beside the enemy (cost 9 of 12, halted)
 ## The route
 `Route.new(board, start, budget)` fails with `BadStart` unless the start is passable, so don't mark
 the moving unit's own cell as blocked. The start is free. A route is a plain value, so a copy of it
-serves as a preview or an undo step. If the board or the budget changes, make a new one.
+serves as a preview or an undo step. If the board changes, make a new one.
 
 | Event | What it does |
 |-|-|
@@ -114,6 +114,7 @@ serves as a preview or an undo step. If the board or the budget changes, make a 
 | `pin()` | Makes the route's end a waypoint, unless it's halted. Nothing up to there changes, and the route may now go back over that part. |
 | `unpin()` | Removes the last pin, and any loop through it. The route then follows the pointer again. |
 | `reset()` | Goes back to the start, with no pins. |
+| `set_budget(budget)` | Cuts the route back to what the new budget can pay for, and follows the pointer again. It returns false if the pinned part costs more. See below. |
 
 The first two return an `Outcome`. After `:extended`, `:shortened`, `:rerouted` or `:unchanged`, the
 route ends at that cell. After `:out_of_reach`, `:impassable` or `:off_board`, it's as it was, so
@@ -128,6 +129,23 @@ for that, since a click off the board leaves it where it was.
 | Where it can still go | `reachable()`, a Map from each cell that the route can go on to, to what it would cost if that cell were pointed at next |
 | Where the pointer can lead it | `range()`, a Map that also has the cells that take a cut or a reroute. Each has the least that a route through the pins can cost, and a route that keeps a detour or wades costs more |
 
+## Changing the budget
+When the player switches on a dash, or sets points aside for an attack, call
+`route.set_budget(budget)` with any whole number from 0 up.
+
+- **A route that costs more is first cut back** to its longest beginning that's affordable.
+- **Cut or not, it then follows the pointer,** as if that cell were pointed at again. So a higher
+  budget catches up with a pointer that was out of reach. The pointer doesn't move.
+- **Everything after that uses the new budget,** even after `reset()`. A detour that a lower budget
+  dropped doesn't come back with a higher one.
+- **A budget that can't pay for the route up to its last pin is refused.** The call returns false
+  and changes nothing, so the old budget still applies. Tell the player, or remove pins until it
+  fits. With no pins, it's never refused.
+
+```stet
+while not route.set_budget(movement - attack_cost) { route.unpin() }
+```
+
 ## Speed
 A search's work depends on the cells that it looks at, and on the route's length. On a board of 64
 by 64, a jump with its pieces and reachable cells took about 0.1 ms. On a million cells, a step took
@@ -137,7 +155,8 @@ route's length times, which took 5 s for a route right across a million cells of
 A step to a neighbor that's allowed and affordable looks no further, whatever it costs. But a jump,
 even of two cells into dear ground or over a river, may search all that the budget reaches. So may a
 step over a wall, and a cell that's out of reach, each time that it's pointed at, so on a large
-board call `point_at` only when the mouse enters another cell.
+board call `point_at` only when the mouse enters another cell. A new budget may search as much as
+`point_at` does, but setting the same one again takes no work.
 
 A board stores only the crossings that aren't free, and the cells that are marked. With all six
 million crossings of a million hexagons set, `with_crossings` took 1 s and 400 MB, and searches took
@@ -169,6 +188,12 @@ kept of the route since its last pin.
 - `pin` only adds a pin at the end, and refuses a halted route. `unpin` removes the last pin, and of
   the loops through it the one that begins first. It then follows the pointer as `point_at` does.
   `reset` leaves just the start, with the pointer on it.
+- `set_budget` is refused exactly when the route up to its last pin costs more than that budget, and
+  then changes nothing. Otherwise a different budget cuts the route to its longest affordable
+  beginning, which then follows the pointer as `point_at` does. The pointer, the pins and the route
+  up to them stay as they were. No other call changes the budget.
+- A new budget leaves a route as it was drawn, if it ends at the pointer and is still affordable.
+  Setting the budget that it already has changes nothing.
 - `reachable()` and `range()` have exactly the cells that can be reached, each with its least cost,
   except that `reachable()` counts the step itself where one step reaches a cell.
 - Pointing at a cell in `reachable()` extends the route to it, at exactly the cost shown.
@@ -188,6 +213,8 @@ These are only tested: that a way follows the straight line on open ground, that
 points the way that its name says, and the conversion between points and cells, though `cell_at` is
 proved never to return a cell off the board. Random games on every layout, with and without
 crossings and halting cells, also compare all of the events and what they return with a slow model.
+They test that following the pointer again would change nothing when the budget is the same, since
+`set_budget` skips that.
 
 `stet add` doesn't run these proofs, so it still mentions two loops that may not end. To have them
 proved again in your program, put `claim never panics` and `claim terminates` on your function that

@@ -29,6 +29,18 @@ test "the README's wall, ledge, river and zone of control" {
   expect route.reachable() == Map.of_pairs([(Cell { x: 5, y: 0 }, 7)])
 }
 
+test "the README's loop removes only the pins that a new budget can't pay for" {
+  var route = Route.new(Board.new(:square, 7, 1, _ => 1), Cell { x: 0, y: 0 }, 6)
+  for x in [2, 4, 6] {
+    route.point_at(Cell { x, y: 0 })
+    route.pin()
+  }
+
+  (movement, attack_cost) = (6, 3)
+  while not route.set_budget(movement - attack_cost) { route.unpin() }
+  expect route.budget == 3 and route.pins == [2] and route.end() == Cell { x: 3, y: 0 }
+}
+
 test "a board with no cells has nowhere to start" {
   board = Board.new(:square, each(0, 3), 0, _ => 1)
   expect Route.new(board, Cell { x: 0, y: 0 }, 9) fails BadStart { .. }
