@@ -143,7 +143,7 @@ When the player switches on a dash, or sets points aside for an attack, call
   fits. With no pins, it's never refused.
 
 ```stet
-while not route.set_budget(movement - attack_cost) { route.unpin() }
+while not route.set_budget(budget) { route.unpin() }
 ```
 
 ## Speed

@@ -36,8 +36,8 @@ test "the README's loop removes only the pins that a new budget can't pay for" {
     route.pin()
   }
 
-  (movement, attack_cost) = (6, 3)
-  while not route.set_budget(movement - attack_cost) { route.unpin() }
+  budget = 3
+  while not route.set_budget(budget) { route.unpin() }
   expect route.budget == 3 and route.pins == [2] and route.end() == Cell { x: 3, y: 0 }
 }
 
