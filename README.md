@@ -163,60 +163,76 @@ million crossings of a million hexagons set, `with_crossings` took 1 s and 400 M
 about three times as long.
 
 ## What's proved, and what's tested
-These are proved. "Can reach" means within the budget, by any chain of passable cells that takes no
-closed crossing, goes on from no halting cell that the route has entered, and doesn't cross what's
-kept of the route since its last pin.
+A route, or a beginning of one, *can reach* a cell if it can go on to it from its end, within the
+budget and through adjacent passable cells. It may not take a closed crossing, go on from a halting
+cell that it entered, or cross its own path since the last pin.
+
+**Proved of every board and route**
 - Every call ends, and none panics, on any board and with any cell or point.
 - A board has the layout, the size, the costs, the crossings and the halting cells that you gave it.
-  `neighbors` has exactly the adjacent cells on the board.
+  `neighbors` has exactly the adjacent cells on the board, and `cell_at` never returns one off it.
 - The route always begins at its start, and is a chain of adjacent passable cells. It comes back to
   a cell only with a pin in between.
 - It never takes a closed crossing, and never goes on from a halting cell that it entered.
   `is_halted()` says whether it has entered one.
 - `cost()` is what its cells cost to enter plus its tolls, and is never over the budget.
   `budget_left()` is the rest.
-- If any beginning of the route that includes its pins can reach the cell given to `point_at`, the
-  route ends there, and keeps the longest such beginning. Otherwise the route is unchanged.
-- If one step from the route's end reaches that cell, that step is added. Any other way that's added
-  is the cheapest, and of those the shortest.
+
+**Proved of `point_at` and `press`**
+- Nothing up to the last pin changes.
 - Pointing at the unpinned part cuts the route off exactly there.
+- Pointing at any other neighbor of the route's end takes that step, if it's allowed and affordable.
+- Otherwise the route keeps its longest beginning that includes the pins and can reach the cell. It
+  adds the cheapest way from there, and of those the shortest. If no such beginning can reach the
+  cell, the route is unchanged.
 - The `Outcome` says what happened. `pointer` moves to the cell, unless that's off the board.
-- `press` does all of that for the cell across the side that the key points at. If it points at a
-  corner, the key counts rows and columns.
-- `point_at` and `press` change nothing up to the last pin, and `unpin` nothing up to the pin
-  before.
-- `pin` only adds a pin at the end, and refuses a halted route. `unpin` removes the last pin, and of
-  the loops through it the one that begins first. It then follows the pointer as `point_at` does.
-  `reset` leaves just the start, with the pointer on it.
-- `set_budget` is refused exactly when the route up to its last pin costs more than that budget, and
-  then changes nothing. Otherwise a different budget cuts the route to its longest affordable
-  beginning, which then follows the pointer as `point_at` does. The pointer, the pins and the route
-  up to them stay as they were. No other call changes the budget.
+- `press` points at the cell beside the pointer, across the side that the key faces. A key that
+  faces a corner goes by rows and columns.
+
+**Proved of pins and budgets**
+- `pin` adds a pin at the end and changes nothing else. It's refused only at the start, at the last
+  pin and on a halted route.
+- `unpin` removes the last pin, and any loop through it. Of several loops, it removes the one that
+  begins first. The route then follows the pointer as `point_at` does, and nothing up to the pin
+  before changes.
+- `reset` leaves just the start, with no pins and the pointer on it.
+- `set_budget` is refused exactly when the route up to its last pin costs more than that budget. It
+  then changes nothing, and nor does setting the budget that the route already has.
+- Any other budget cuts the route to its longest affordable beginning, which then follows the
+  pointer as `point_at` does. The pointer, the pins and the route up to them stay as they were.
 - A new budget leaves a route as it was drawn, if it ends at the pointer and is still affordable.
-  Setting the budget that it already has changes nothing.
-- `reachable()` and `range()` have exactly the cells that can be reached, each with its least cost,
-  except that `reachable()` counts the step itself where one step reaches a cell.
-- Pointing at a cell in `reachable()` extends the route to it, at exactly the cost shown.
+- Only `set_budget` changes the budget.
+
+**Proved of what you draw**
+- `reachable()` has exactly the cells that the route can reach, apart from its own end. Pointing at
+  one extends the route to it, and the whole route then costs what was shown.
+- `range()` has exactly the cells that the route could reach if it were cut back to its last pin, or
+  to its start if it has none. Each has the least that the whole route could then cost to get there.
+  Pointing at it may cost more.
 - `pieces()` has a piece for each cell, whose sides face the cells before and after it, and whose
   shape and pin agree with the route. A U-turn is always at a pin.
 
-The proofs stop here:
-- They don't cover running out of memory, a panic or an endless loop in your `cost_of` or
-  `toll_of`, or a negative cost, toll, budget or size. That's checked at run time where you pass it,
-  and panics.
-- They say that a call ends, and not how soon. Tests limit the cells that a search marks for a step,
-  and for a jump on open ground. test/large.stet prints the times on a million cells.
-- The proofs about a board's costs and crossings are for a `cost_of` and a `toll_of` that change
-  nothing. Those that do are tested.
+**Where the proofs stop**
+- The rules for `unpin` and `set_budget` are each about one call. The loop under "Changing the
+  budget" isn't proved to keep a beginning of the route that was drawn, and doesn't always
+  (REVIEWS.md).
+- They say that a call ends, and not how soon. Tests limit the cells that a search looks at for a
+  step, and for a jump on open ground. test/large.stet prints the times on a million cells.
+- They don't cover running out of memory, or a panic or an endless loop in your `cost_of` or
+  `toll_of`. A negative cost, toll, budget or size panics at the line where you pass it.
+- That a board has your costs and crossings is proved if `cost_of` and `toll_of` change nothing.
+  It's only tested for those that do, as by drawing random numbers.
 
-These are only tested: that a way follows the straight line on open ground, that each `Direction`
-points the way that its name says, and the conversion between points and cells, though `cell_at` is
-proved never to return a cell off the board. Random games on every layout, with and without
-crossings and halting cells, also compare all of the events and what they return with a slow model.
-They test that following the pointer again would change nothing when the budget is the same, since
-`set_budget` skips that.
+**Only tested**
+- A way follows the straight line on open ground.
+- Each `Direction` points the way that its name says.
+- `cell_at` returns the cell under a point, and `center` says where a cell is drawn.
+- Setting the same budget skips following the pointer, and following it would have changed nothing.
 
-`stet add` doesn't run these proofs, so it still mentions two loops that may not end. To have them
-proved again in your program, put `claim never panics` and `claim terminates` on your function that
-calls the package, as test/importer.sh does. A `must not panic` or `must terminate` line in your
-program can't use them, and is refused.
+Random games also compare all of the events, and what they return, with a slow model. They're played
+on every layout, with and without crossings and halting cells.
+
+`stet add` doesn't run these proofs, so it still mentions two loops that may not end. To prove in
+your own program that the package neither panics nor hangs, put `claim never panics` and
+`claim terminates` on your function that calls it, as test/importer.sh does. A `must not panic` or
+`must terminate` line in your program can't use the package's proofs, and is refused.
