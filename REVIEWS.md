@@ -53,3 +53,51 @@ All of it was done from separate programs that import the package.
   and in WebAssembly.
 - Four faults planted in a scratch copy, in a board's costs and tolls and in `cell_at`. `stet prove`
   refused each.
+
+## 2027-01-09, at 262cb2e
+A second review, which looked where the first didn't. One bug, again in what README.md tells a game
+to do. No single call gave a wrong answer. The first review's bug is still open.
+
+### Bug: the README's way to move an enemy lets a route walk through it
+The example says "When the enemy moves, only this has to be done again", of
+`board = terrain.with_halting(terrain.neighbors(enemy))`.
+
+- **Input.** The ground and crossings of demo/obstacles.stet, where the enemy's cell, (5,0), is
+  impassable. The enemy moves to (5,1), and the game runs that line. Start a route beside it, on
+  (4,1), with a budget of 12, and point at (6,1).
+- **Right answer.** `:out_of_reach`. That's what the demo's board gives when it's made afresh with
+  the enemy on (5,1), since the enemy and its zone then block the whole column.
+- **What it did.** `:extended`, to (4,1) (5,1) (6,1) at cost 2, straight through the enemy. Pointing
+  at (5,0), which the enemy has left, gives `:impassable`, where the fresh board gives (4,1) (4,0)
+  (5,0). A game that never blocks the enemy's cell gets the same route through it.
+
+### For the owner to decide
+- **Is a slope "open ground"?** NOTES.md says that on open ground a way follows the straight line.
+  Take 9 by 9 squares that cost 1, with a toll of 1 on every step south, and a budget of 24. A jump
+  from (0,0) to (8,8) goes along the top edge and down the east one, though the diagonal is as cheap
+  and as short. With that toll on the steps east too, it takes the diagonal. A river or a strip of
+  marsh that costs the same wherever it's crossed bends a way too, by up to 11 cells on 20 by 20.
+- **Is a key that takes a minute a "hang" under rule 12?** The first review asked this of 8 s.
+  README.md admits that a reroute searches many times, but its times are all native, and the longest
+  is 5 s. Take the million hexagons of `obstacles()` in test/large.stet, point at the halting cell
+  (0,500), and press south. The reroute drops just one cell of the route. It took 11 s natively and
+  82 s in JavaScript, ten times as long as `range()` of the whole board. The same case took 55 s
+  natively on 2000 by 2000, and on 256 by 256 it took 0.5 s natively and 2 s in JavaScript.
+- **Do large boards have to fit in JavaScript?** A toll on every crossing of 1700 by 1700 hexagons
+  ended the process, out of memory at 4 GB. Natively it ran in under 3 s.
+- **Should a game be able to save or send a route's cells?** `json.encode(route.cells)` doesn't
+  compile, nor does JSON for a record that holds Cells, and the game can't add the missing line for
+  Cell itself. It has to convert each cell, as to `(x, y)`. The spec doesn't ask for this.
+
+### What was tried, with no fault found
+All of it was done from separate programs that import the package.
+- 1,500 random games of 40 events, with costs, tolls and budgets around 2^31, 2^53 and the largest
+  Int. The development, optimized, JavaScript and WebAssembly builds printed the same. Each event
+  was also previewed on a copy, and some were undone. No copy changed another.
+- 42,000 jumps on all five layouts, with walls, marsh, cheap cells, closed crossings, tolls or
+  halting cells scattered beside a clear straight line. No way strayed more than 0.71 of a cell.
+- test/large.stet in JavaScript and WebAssembly, and 64 tasks drawing routes on one board.
+- A negative cost from a named function and from a Map, and a negative size. Each stopped at the
+  caller's line. Building a Route with `..` from outside is refused, and a start at the ends of Int
+  fails with `BadStart`.
+- `stet release` of the README's first example, and `stet prove deps` there.
