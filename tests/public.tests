@@ -1,5 +1,6 @@
 // Uses the package as an importer does.
-import drawroute { BadStart, Board, Cell, Route }
+import drawroute { BadStart, Board, Cell, Cost, Route }
+import ../helpers { at, listed }
 
 test "the README's example" {
   wall = Cell { x: 2, y: 1 }
@@ -27,6 +28,27 @@ test "the README's wall, ledge, river and zone of control" {
   expect route.range().size == 5
   route.pin()
   expect route.reachable() == Map.of_pairs([(Cell { x: 5, y: 0 }, 7)])
+}
+
+// The wall, the river and its bridge in demo/obstacles.stet.
+fn demo_toll(from: Cell, to: Cell) -> Cost? {
+  match (min(from.x, to.x), max(from.x, to.x)) {
+    (0, 1) if from.y == 0 => none
+    (2, 3) if from.y != 1 => 3
+    else => 0
+  }
+}
+
+test "an enemy that's moved in the README's way blocks its new cell, and frees its old one" {
+  ground = Board.new(:square, 7, 3, cell => if cell == at(5, 0) { none } else { 1 })
+  terrain = ground.with_crossings(demo_toll)
+
+  enemy = at(5, 1)
+  board = terrain.with_halting(terrain.neighbors(enemy))
+  var route = Route.new(board, at(4, 1), 12)
+  expect route.point_at(at(6, 1)) == :out_of_reach and route.point_at(enemy) == :impassable
+  expect route.point_at(at(5, 0)) == :extended and listed(route.cells) == "4,1 4,0 5,0"
+  expect route.cost() == 2 and route.is_halted()
 }
 
 test "the README's loop removes only the pins that a new budget can't pay for" {
