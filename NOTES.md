@@ -33,6 +33,8 @@
 13. If my route ends at the pointer and I can still afford it, a new budget leaves it exactly as I
     drew it.
 14. Setting the budget that I already have changes nothing.
+15. What README.md tells my game to do, when an enemy moves or a budget is refused, gives the answers
+    that it promises. After an enemy moves, those are the answers of a board that's made afresh.
 
 ## Other rules that a user would notice
 - Of equally cheap ways, the one with the fewest steps is added. On open ground it follows the

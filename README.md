@@ -67,6 +67,8 @@ the old board's crossings, or all of its marks, and keeps the rest.
 `board.neighbors(cell)` lists the cells beside one, to draw its crossings or to mark its zone.
 
 ```stet
+// When the enemy moves, do all of this again, since the cell that it blocks is part of the ground.
+ground = Board.new(:square, 7, 3, cell => if cell == enemy { none } else { 1 })
 terrain = ground.with_crossings((from, to) => match (from.x, to.x) {
   (0, 1) | (1, 0) if from.y == 0 => none  // A wall is closed both ways,
   (4, 3) => none                          // and a ledge only one way.
@@ -74,9 +76,10 @@ terrain = ground.with_crossings((from, to) => match (from.x, to.x) {
   else => 0
 })
 
-// When the enemy moves, only this has to be done again.
 board = terrain.with_halting(terrain.neighbors(enemy))
 ```
+
+A route keeps the board that it was given, so after an enemy moves, make a new route too.
 
 - **A step costs the cell that it enters plus its toll.** A sum too large to hold is unaffordable.
 - **No route takes a closed crossing.** The pointer passes over one, and the route goes round if it

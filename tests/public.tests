@@ -40,10 +40,9 @@ fn demo_toll(from: Cell, to: Cell) -> Cost? {
 }
 
 test "an enemy that's moved in the README's way blocks its new cell, and frees its old one" {
-  ground = Board.new(:square, 7, 3, cell => if cell == at(5, 0) { none } else { 1 })
-  terrain = ground.with_crossings(demo_toll)
-
   enemy = at(5, 1)
+  ground = Board.new(:square, 7, 3, cell => if cell == enemy { none } else { 1 })
+  terrain = ground.with_crossings(demo_toll)
   board = terrain.with_halting(terrain.neighbors(enemy))
   var route = Route.new(board, at(4, 1), 12)
   expect route.point_at(at(6, 1)) == :out_of_reach and route.point_at(enemy) == :impassable
