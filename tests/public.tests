@@ -62,6 +62,19 @@ test "the README's loop removes only the pins that a new budget can't pay for" {
   expect route.budget == 3 and route.pins == [2] and route.end() == Cell { x: 3, y: 0 }
 }
 
+test "the README's way to insist on a budget keeps the beginning that was drawn" {
+  var route = Route.new(Board.new(:square, 5, 3, _ => 1), at(0, 0), 4)
+  route.press(:south)
+  route.press(:south)
+  route.pin()
+  expect route.point_at(at(4, 0)) == :out_of_reach
+
+  before = route
+  expect not route.set_budget(1) and route == before
+  while not route.set_budget(1) { route.unpin() }
+  expect listed(route.cells) == "0,0 0,1" and route.pins == [] and route.pointer == at(4, 0)
+}
+
 test "a board with no cells has nowhere to start" {
   board = Board.new(:square, each(0, 3), 0, _ => 1)
   expect Route.new(board, Cell { x: 0, y: 0 }, 9) fails BadStart { .. }
