@@ -15,7 +15,8 @@ code_after() {
 }
 
 cat > src/main.tests <<END
-import games/drawroute { Board, Cell }
+import games/drawroute { Board, Cell, Cost, Layout, Route }
+import random
 
 // Runs the whole example, moves the enemy, and runs the part that has to be done again.
 fn boards_as_enemy_moves(first: Cell, second: Cell) -> (Board, Board) {
@@ -47,6 +48,41 @@ test "wherever an enemy moves, the board is the same as one that's made afresh" 
     }
   }
 }
+
+fn insist(edit route: Route, budget: Cost) {
+$(code_after '## Changing the budget')
+}
+
+// Wanders over rough ground and pins some cells. The pointer often ends up out of reach.
+fn random_route(layout: Layout, seed: u32) -> Route {
+  var rng = random.new(seed)
+  board = Board.new(layout, 6, 6, _ => rng.below(4))
+  var route = Route.new(board, Cell { x: 0, y: 0 }, rng.below(20))
+  for _ in 0..rng.below(8) {
+    route.point_at(Cell { x: rng.below(6), y: rng.below(6) })
+    if rng.below(2) == 0 { route.pin() }
+  }
+
+  route
+}
+
+test "insisting keeps what was drawn or ends at the pointer, and keeps the pins it can pay for" (
+  layout: Layout,
+  seed: u32,
+) {
+  drawn = random_route(layout, seed)
+  for budget in 0..24 {
+    var route = copy drawn
+    insist(edit route, budget)
+    expect route.budget == budget and route.pointer == drawn.pointer
+    expect route.cells == drawn.cells.first_items(route.cells.size) or route.end() == drawn.pointer
+    expect route.pins == drawn.pins.filter(pin => {
+      drawn.cells[1..pin + 1].sum(cell => drawn.board.cost(cell) else panic("a wall")) <= budget
+    })
+
+    for pin in route.pins { expect route.cells[..pin + 1] == drawn.cells[..pin + 1] }
+  }
+}
 END
 
-stet test
+stet test --thorough
