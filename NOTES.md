@@ -1,11 +1,7 @@
 # Notes
 
 ## Open questions about the spec
-- **What if a new budget can't pay for the pinned part?** The ticket allows any budget and cuts the
-  route back to what's affordable, but it doesn't mention pins, and rule 9 forbids a cut behind one.
-  Keeping both the pins and that budget would break rule 3. So here that budget is refused:
-  `set_budget` returns false and changes nothing, and the game may remove pins and try again. To
-  have it drop those pins itself, rule 9 would need an exception.
+None.
 
 ## Rules that must always hold
 1. My route begins at my starting cell, and is a chain of adjacent passable cells. Squares that
@@ -23,8 +19,8 @@
    only by a way that doesn't cross that part of it.
 8. Moving back onto an unpinned part of the route cuts it off there and refunds its tolls, even
    against a one-way crossing.
-9. Nothing up to my last pin changes until I remove the pin. Moving onto that part goes on over it
-   by real steps, which must be open and are paid for.
+9. Nothing up to my last pin changes until I remove the pin, or insist on a budget that can't pay to
+   reach it. Moving onto that part goes on over it by real steps, which must be open and paid for.
 10. The arrow and the reachable cells that I'm shown agree with the route. The cells "still
     reachable" are those that it can go on to from its end, so a halted route has none.
 11. Pointing at a cell that's shown as still reachable extends my route to it, at exactly the cost
@@ -35,6 +31,10 @@
 14. Setting the budget that I already have changes nothing.
 15. What README.md tells my game to do, when an enemy moves or a budget is refused, gives the answers
     that it promises. After an enemy moves, those are the answers of a board that's made afresh.
+16. Setting a budget that can't pay for my route up to its last pin is refused, and changes nothing.
+17. Insisting on a budget is never refused. Afterwards my route is a beginning of what I drew, or it
+    ends at the pointer. Every pin that the budget can pay for stays, with the route up to it.
+18. Where a budget wouldn't have been refused, insisting on it does just what setting it does.
 
 ## Other rules that a user would notice
 - Of equally cheap ways, the one with the fewest steps is added. On open ground it follows the

@@ -118,6 +118,7 @@ serves as a preview or an undo step. If the board changes, make a new one.
 | `unpin()` | Removes the last pin, and any loop through it. The route then follows the pointer again. |
 | `reset()` | Goes back to the start, with no pins. |
 | `set_budget(budget)` | Cuts the route back to what the new budget can pay for, and follows the pointer again. It returns false if the pinned part costs more. See below. |
+| `insist_on_budget(budget)` | The same, but it's never refused. The cut removes any pins that the budget can't pay to reach. |
 
 The first two return an `Outcome`. After `:extended`, `:shortened`, `:rerouted` or `:unchanged`, the
 route ends at that cell. After `:out_of_reach`, `:impassable` or `:off_board`, it's as it was, so
@@ -142,12 +143,19 @@ When the player switches on a dash, or sets points aside for an attack, call
 - **Everything after that uses the new budget,** even after `reset()`. A detour that a lower budget
   dropped doesn't come back with a higher one.
 - **A budget that can't pay for the route up to its last pin is refused.** The call returns false
-  and changes nothing, so the old budget still applies. Tell the player, or remove pins until it
-  fits. With no pins, it's never refused.
+  and changes nothing, so the old budget still applies. With no pins, it's never refused.
+
+If the budget has to apply whatever is pinned, insist on it:
 
 ```stet
-while not route.set_budget(budget) { route.unpin() }
+route.insist_on_budget(budget)
 ```
+
+That's never refused. It cuts the route as it was drawn, which removes just the pins that the budget
+can't pay to reach, and only then follows the pointer. So the route is a beginning of what was
+drawn, or it ends at the pointer. Where `set_budget` would have accepted the budget, the two do the
+same. Don't call `unpin()` to make a budget fit, since each call follows the pointer with the old
+budget, and may replace what was drawn.
 
 ## Speed
 A search's work depends on the cells that it looks at, and on the route's length. On a board of 64
@@ -204,7 +212,7 @@ cell that it entered, or cross its own path since the last pin.
 - Any other budget cuts the route to its longest affordable beginning, which then follows the
   pointer as `point_at` does. The pointer, the pins and the route up to them stay as they were.
 - A new budget leaves a route as it was drawn, if it ends at the pointer and is still affordable.
-- Only `set_budget` changes the budget.
+- Only `set_budget` and `insist_on_budget` change the budget.
 
 **Proved of what you draw**
 - `reachable()` has exactly the cells that the route can reach, apart from its own end. Pointing at
@@ -216,9 +224,6 @@ cell that it entered, or cross its own path since the last pin.
   shape and pin agree with the route. A U-turn is always at a pin.
 
 **Where the proofs stop**
-- The rules for `unpin` and `set_budget` are each about one call. The loop under "Changing the
-  budget" isn't proved to keep a beginning of the route that was drawn, and doesn't always
-  (REVIEWS.md).
 - They say that a call ends, and not how soon. Tests limit the cells that a search looks at for a
   step, and for a jump on open ground. test/large.stet prints the times on a million cells.
 - They don't cover running out of memory, or a panic or an endless loop in your `cost_of` or

@@ -26,7 +26,7 @@ pub type Route {
   claim repeats_only_across_pins(@cells, @pins)
   claim @board.has(@pointer)
   claim every method { @cells[0] == old @cells[0] and identical(@board, old @board) }
-  claim every method except [set_budget] { @budget == old @budget }
+  claim every method except [set_budget, insist_on_budget] { @budget == old @budget }
 
 // What a move of the pointer did to the route. After the first four, it ends at the pointer. After
 // the others, it's as it was.
@@ -228,7 +228,7 @@ fn Route.join_last_legs(edit self) {
 
 // Gives the route a new budget. It's cut back to its longest beginning that's affordable, and then
 // follows the pointer. Returns false, and does nothing, if the budget can't pay for the route up to
-// its last pin, since only `unpin` and `reset` may change that part.
+// its last pin. To remove pins instead, call `insist_on_budget`.
 pub fn Route.set_budget(edit self, budget: Cost) -> Bool {
   claim result == (@board.total((old @cells)[..(old self).anchor() + 1]) <= budget)
   claim @budget == if result { budget } else { old @budget }
@@ -242,14 +242,32 @@ pub fn Route.set_budget(edit self, budget: Cost) -> Bool {
     }
   }
 
-  if budget == @budget { return true }
-  last = @last_affordable(budget)
-  if last < @anchor() { return false }
+  if budget < @budget and @board.cost_along(@cells[..@anchor() + 1]) > budget { return false }
+  @insist_on_budget(budget)
+  true
+}
 
+// Does what `set_budget` does, but is never refused. The cut removes any pins that the budget can't
+// pay to reach.
+pub fn Route.insist_on_budget(edit self, budget: Cost) {
+  claim @budget == budget and @pointer == old @pointer
+  claim (old @cells)[..@anchor() + 1].is_prefix_of(@cells)
+  claim if @budget == old @budget {
+    identical(self, old self)
+  } else {
+    any cut: Route {
+      cut.is_cut_to(old self, budget) and @has_followed(cut, @pointer)
+    }
+  }
+
+  if budget == @budget { return }
+  last = @last_affordable(budget)
+
+  // Calling `unpin` would follow the pointer before the cut, and so replace what was drawn.
+  @pins.retain(pin => pin <= last)
   @cells.truncate(last + 1)
   @budget = budget
   @point_at(@pointer)
-  true
 }
 
 // Returns the position in `cells` where the longest beginning that a budget can pay for ends.
@@ -460,11 +478,12 @@ pub spec fn Route.is_joined(self, before: Route) -> Bool {
     }
 }
 
-// Whether this is a route with a new budget, and just the longest beginning that it can pay for.
+// Whether this is a route with a new budget, and just the longest beginning that it can pay for,
+// with the pins on that beginning.
 pub spec fn Route.is_cut_to(self, before: Route, budget: Int) -> Bool {
   @budget == budget
     and identical(@board, before.board)
-    and @pins == before.pins
+    and @pins == before.pins.filter(pin => pin < @cells.size)
     and @pointer == before.pointer
     and @cells.is_prefix_of(before.cells)
     and every at in @cells.size..before.cells.size { @board.total(before.cells[..at + 1]) > budget }

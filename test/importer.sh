@@ -45,6 +45,7 @@ fn play(edit route: Route, cell: Cell, key: Direction, point: Point, budget: Cos
   route.point_at(cell)
   route.press(key)
   _ = route.set_budget(budget)
+  route.insist_on_budget(budget)
   route.reset()
 }
 

@@ -8,13 +8,15 @@ const plenty = 1_000_000_000
 
 fn at(x: Int, y: Int) -> Cell { Cell { x, y } }
 
-fn timed(what: Str, is_right: fn() -> Bool) {
+fn timed(what: Str, is_right: fn() -> Bool) -> ignorable Duration {
   began = Clock.monotonic()
   if not is_right() { panic("wrong answer: {what}") }
-  Console.print("{what}: {Clock.monotonic() - began}")
+  taken = Clock.monotonic() - began
+  Console.print("{what}: {taken}")
+  taken
 }
 
-fn time_move(what: Str, edit route: Route, cell: Cell, outcome: Outcome) {
+fn time_move(what: Str, edit route: Route, cell: Cell, outcome: Outcome) -> ignorable Duration {
   timed(what, () => route.point_at(cell) == outcome)
 }
 
@@ -98,6 +100,26 @@ fn obstacles() {
   timed("list the cells reachable among tolls", () => route.reachable().size > 0)
 }
 
+// The pointer rests on a cell that's walled in, so following it with the old budget is slow.
+fn many_pins() {
+  walls = [at(last - 1, last), at(last, last - 1)]
+  board = Board.new(:square, side, side, cell => if walls.has(cell) { none } else { 1 })
+  var route = Route.new(board, at(0, 0), 5000)
+  for _ in 0..40 {
+    route.press(:east)
+    route.pin()
+  }
+
+  route.press(:south)
+  pointing = time_move("point at a walled-in cell", edit route, at(last, last), :out_of_reach)
+  insisting = timed("insist on a budget that removes 40 pins", () => {
+    route.insist_on_budget(0)
+    route.cells == [at(0, 0)] and route.pins.is_empty()
+  })
+
+  if insisting >= pointing { panic("insisting took longer than pointing") }
+}
+
 // For comparison, a board of a large game's size.
 fn game_sized() {
   var rng = random.new(1)
@@ -121,4 +143,5 @@ fn main() {
   fenced_in()
   maze()
   obstacles()
+  many_pins()
 }

@@ -105,3 +105,27 @@ test "a budget that can't pay for the pinned part is refused until the pin is re
   expect not route.set_budget(budget) and route == pinned_detour()
   expect route.unpin() and route.set_budget(budget) and route.cost() == budget
 }
+
+test "insisting keeps the pins that a budget can pay for, even at the route's very end" {
+  var route = drawn(board_of(["1111111"]), 6, [])
+  for x in [2, 4] {
+    route.point_at(at(x, 0))
+    route.pin()
+  }
+
+  route.point_at(at(6, 0))
+  route.insist_on_budget(3)
+  expect route.end() == at(3, 0) and route.pins == [2]
+  route.insist_on_budget(2)
+  expect route.end() == at(2, 0) and route.pins == [2]
+  route.insist_on_budget(1)
+  expect listed(route.cells) == "0,0 1,0" and route.pins == []
+}
+
+test "after insisting has removed a pin, the route follows the pointer" {
+  var route = drawn(board_of(["1111", "1111"]), 8, [:south, :east, :north, :east])
+  expect route.pin() and route.cost() == 4
+  route.press(:east)
+  route.insist_on_budget(3)
+  expect listed(route.cells) == "0,0 1,0 2,0 3,0" and route.cost() == 3 and route.pins == []
+}

@@ -174,6 +174,10 @@ fn Model.set_budget(edit self, budget: Int, actual: [Cell]) -> Bool {
   true
 }
 
+fn Model.insist_on_budget(edit self, budget: Int, actual: [Cell]) {
+  while not @set_budget(budget, actual) { _ = @pins.pop() }
+}
+
 fn Model.reset(edit self) {
   @pointer = @cells[0]
   @cells = [@pointer]
@@ -286,7 +290,7 @@ fn play(
   var route = Route.new(board, model.cells[0], model.budget)
 
   for _ in 0..60 {
-    match rng.below(if changes_budget { 64 } else { 48 }) {
+    match rng.below(if changes_budget { 72 } else { 48 }) {
       0..=3 => expect route.pin() == model.pin()
       4..=7 => {
         was_pinned = route.unpin()
@@ -308,6 +312,13 @@ fn play(
         if before.end() == before.pointer and before.cost() <= budget {
           expect route.cells == before.cells
         }
+      }
+      64..=71 => {
+        budget = random_budget(route, edit rng)
+        var set = copy route
+        route.insist_on_budget(budget)
+        model.insist_on_budget(budget, route.cells)
+        if set.set_budget(budget) { expect route == set }
       }
       else => {
         cell = cell_near(route.end(), edit rng)

@@ -50,15 +50,14 @@ test "an enemy that's moved in the README's way blocks its new cell, and frees i
   expect route.cost() == 2 and route.is_halted()
 }
 
-test "the README's loop removes only the pins that a new budget can't pay for" {
+test "insisting removes only the pins that a new budget can't pay for" {
   var route = Route.new(Board.new(:square, 7, 1, _ => 1), Cell { x: 0, y: 0 }, 6)
   for x in [2, 4, 6] {
     route.point_at(Cell { x, y: 0 })
     route.pin()
   }
 
-  budget = 3
-  while not route.set_budget(budget) { route.unpin() }
+  route.insist_on_budget(3)
   expect route.budget == 3 and route.pins == [2] and route.end() == Cell { x: 3, y: 0 }
 }
 
@@ -71,7 +70,7 @@ test "the README's way to insist on a budget keeps the beginning that was drawn"
 
   before = route
   expect not route.set_budget(1) and route == before
-  while not route.set_budget(1) { route.unpin() }
+  route.insist_on_budget(1)
   expect listed(route.cells) == "0,0 0,1" and route.pins == [] and route.pointer == at(4, 0)
 }
 
