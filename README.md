@@ -212,6 +212,10 @@ cell that it entered, or cross its own path since the last pin.
 - Any other budget cuts the route to its longest affordable beginning, which then follows the
   pointer as `point_at` does. The pointer, the pins and the route up to them stay as they were.
 - A new budget leaves a route as it was drawn, if it ends at the pointer and is still affordable.
+- `insist_on_budget` does just what `set_budget` does, wherever that isn't refused. Otherwise it
+  makes the same cut, and then follows the pointer in the same way.
+- After insisting, the route is a beginning of what was drawn, or it ends at the pointer. It has
+  just the pins that the budget can pay to reach, and the route up to them is as it was.
 - Only `set_budget` and `insist_on_budget` change the budget.
 
 **Proved of what you draw**

@@ -60,3 +60,33 @@ pub fn no_budget_changes_a_route_up_to_a_pin(edit route: Route, budget: Cost) {
 
   _ = route.set_budget(budget)
 }
+
+pub fn insisting_keeps_what_was_drawn_or_ends_at_the_pointer(edit route: Route, budget: Cost) {
+  claim route.cells.is_prefix_of(old route.cells) or route.end() == old route.pointer
+
+  route.insist_on_budget(budget)
+}
+
+pub fn insisting_keeps_just_the_pins_that_it_can_pay_for(edit route: Route, budget: Cost) {
+  claim route.pins.all(pin => (old route.pins).has(pin))
+  claim every pin in old route.pins {
+    spec drawn = (old route.cells)[..pin + 1]
+    if route.board.total(drawn) <= budget {
+      route.pins.has(pin) and drawn.is_prefix_of(route.cells)
+    } else {
+      not route.pins.has(pin)
+    }
+  }
+
+  route.insist_on_budget(budget)
+}
+
+pub fn insisting_does_what_an_accepted_budget_does(route: Route, budget: Cost) -> Bool {
+  claim result
+
+  var set = copy route, insisted = copy route
+  insisted.insist_on_budget(budget)
+  if not set.set_budget(budget) { return true }
+  (set.cells, set.pins, set.pointer, set.budget)
+    == (insisted.cells, insisted.pins, insisted.pointer, insisted.budget)
+}
