@@ -118,8 +118,54 @@ fn Model.cost_with_step(self, cell: Cell) -> Int? {
   if cost <= @budget { cost } else { none }
 }
 
-// Makes a move, and returns its outcome. The spec allows any of several equally good ways, so the
-// model checks the one in `actual` and then takes it.
+// Returns the fewest steps from each cell of the board to a goal, if nothing is in the way.
+fn Model.steps_to(self, goal: Cell) -> Map<Cell, Int> {
+  var steps = Map.of_pairs([(goal, 0)])
+  for ring in 0..@width + @height {
+    inner = steps.filter((_, count) => count == ring).keys()
+    for cell in @all_cells() {
+      if not steps.has(cell) and inner.any(other => @touch(cell, other)) { steps[cell] = ring + 1 }
+    }
+  }
+
+  steps
+}
+
+fn Model.all_cells(self) -> List<Cell> {
+  List.filled_by(@width * @height, i => Cell { x: i % @width, y: i / @width })
+}
+
+// Each step is one nearer to the goal, and as near to the drawn line as it can be. Of two such, it
+// takes the one in the upper row, or else the one on the left.
+fn Model.straight_way(self, start: Cell, goal: Cell) -> List<Cell> {
+  ((ax, ay), (bx, by), steps) = (@position(start), @position(goal), @steps_to(goal))
+  var way: List<Cell> = [start]
+  while way.last() is some(end) and end != goal {
+    nearer = @all_cells().filter(cell => @touch(end, cell) and steps[cell] < steps[end])
+    next = nearer.min_by(cell => {
+      (x, y) = @position(cell)
+      (1000.0 * ((bx - ax) * (y - ay) - (by - ay) * (x - ax))).abs().round()
+    })
+
+    way.push(next else panic("the board is all in one piece"))
+  }
+
+  way
+}
+
+// Whether a route takes only allowed steps, goes on from no halting cell, and doesn't cross itself
+// from the last pin on.
+fn Model.is_allowed(self, cells: [Cell]) -> Bool {
+  for i in 1..cells.size {
+    if not @allows(cells[i - 1], cells[i]) or @halts(cells[i - 1], i) { return false }
+  }
+
+  Set.of(cells[@last_pin()..]).size == cells.size - @last_pin()
+}
+
+// Makes a move, and returns its outcome. Where the straight way is barred or dearer, the spec
+// allows any of several equally good ways, so the model checks the one in `actual` and then takes
+// it.
 fn Model.point_at(edit self, cell: Cell, actual: [Cell]) -> Outcome {
   if not (0 <= cell.x < @width and 0 <= cell.y < @height) { return :off_board }
   @pointer = cell
@@ -139,6 +185,9 @@ fn Model.point_at(edit self, cell: Cell, actual: [Cell]) -> Outcome {
     best = @best_routes(kept).get(cell) else continue
     expect actual.first_items(kept) == @cells[..kept] and actual.last() == cell
     expect (@cost(actual), actual.size) == best
+    straight = @cells[..kept - 1] + @straight_way(@cells[kept - 1], cell)
+    if @is_allowed(straight) and @cost(straight) == best.0 { expect actual == straight }
+
     outcome: Outcome = if kept == @cells.size { :extended } else { :rerouted }
     @cells = copy actual
     return outcome
@@ -345,6 +394,44 @@ test "a route agrees with the model among obstacles" (layout: Layout, seed: u32)
 
 test "a route agrees with the model as its budget changes" (layout: Layout, seed: u32) {
   _ = play(layout, seed, each(false, true), changes_budget: true)
+}
+
+test "on a plain board, every jump takes the model's straight way" {
+  (layout, (width, height)) = (each(Layout.all), each((1, 5), (5, 1), (2, 6), (6, 2), (6, 7)))
+  board = Board.new(layout, width, height, _ => 1)
+  corner = Cell { x: 0, y: 0 }
+  model = Model { layout, costs: Map(), width, height, budget: 0, cells: [corner], pointer: corner }
+  for start in model.all_cells() {
+    for goal in model.all_cells() {
+      var route = Route.new(board, start, 99)
+      route.point_at(goal)
+      expect route.cells == model.straight_way(start, goal)
+    }
+  }
+}
+
+// Each toll depends only on the rows or the columns that it's between, as for a slope or a river.
+// So many ways are equally cheap, and pay their tolls at different times.
+test "jumps and reroutes over slopes and rivers agree with the model" (layout: Layout, seed: u32) {
+  var rng = random.new(seed)
+  var model = random_model(layout, edit rng)
+  across = List.filled_by(36, _ => rng.below(3))
+  down = List.filled_by(36, _ => rng.below(3))
+  for from in model.all_cells() {
+    model.costs[from] = 1
+    for to in model.all_cells().filter(cell => model.touch(from, cell)) {
+      model.tolls[(from, to)] = across[6 * from.x + to.x] + down[6 * from.y + to.y]
+    }
+  }
+
+  board = model.with_obstacles(Board.new(layout, model.width, model.height, _ => 1))
+  var route = Route.new(board, model.cells[0], model.budget)
+  for _ in 0..20 {
+    cell = Cell { x: rng.below(model.width), y: rng.below(model.height) }
+    outcome = route.point_at(cell)
+    expect outcome == model.point_at(cell, route.cells)
+    model.expect_matches(route)
+  }
 }
 
 test "the model's games meet every outcome often, on every layout" {
