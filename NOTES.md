@@ -35,10 +35,12 @@ None.
 17. Insisting on a budget is never refused. Afterwards my route is a beginning of what I drew, or it
     ends at the pointer. Every pin that the budget can pay for stays, with the route up to it.
 18. Where a budget wouldn't have been refused, insisting on it does just what setting it does.
+19. If the straight way is allowed and as cheap as any, it's the way that a jump or a reroute adds.
+    That's the way that a jump takes between the same cells on a board of the same layout and size,
+    where every cell costs 1 and nothing is in the way.
 
 ## Other rules that a user would notice
-- Of equally cheap ways, the one with the fewest steps is added. On open ground it follows the
-  straight line to the pointer.
+- Where the straight way is barred or dearer, a cheapest way with the fewest steps is added.
 - A detour that a reroute dropped doesn't come back when the pointer does, and one that a lower
   budget dropped doesn't come back with a higher one.
 - A new budget first cuts the route back to its longest beginning that's affordable. Cut or not, the

@@ -120,7 +120,11 @@ serves as a preview or an undo step. If the board changes, make a new one.
 | `set_budget(budget)` | Cuts the route back to what the new budget can pay for, and follows the pointer again. It returns false if the pinned part costs more. See below. |
 | `insist_on_budget(budget)` | The same, but it's never refused. The cut removes any pins that the budget can't pay to reach. |
 
-The first two return an `Outcome`. After `:extended`, `:shortened`, `:rerouted` or `:unchanged`, the
+Where a jump or a reroute adds a way, it's the *straight way* if that's allowed and no other is
+cheaper, even over a river or down a slope. That's the way that a jump would take if every cell cost
+1 and nothing were in the way. Otherwise it's any of the cheapest, and of those the shortest.
+
+The first two events return an `Outcome`. After `:extended`, `:shortened`, `:rerouted` or `:unchanged`, the
 route ends at that cell. After `:out_of_reach`, `:impassable` or `:off_board`, it's as it was, so
 before you treat a click on `cell` as a move, check that `route.end() == cell`. Don't use `pointer`
 for that, since a click off the board leaves it where it was.

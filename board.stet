@@ -208,6 +208,27 @@ internal fn Board.least_cost_between(self, a: Cell, b: Cell) -> i128 {
   i128(@least_cost) * (steps - 1) + (@cost(b) else 0)
 }
 
+// Returns the way that a jump takes if every cell costs 1 and nothing is in the way.
+internal fn Board.straight_way(self, start: Cell, goal: Cell) -> List<Cell> {
+  proved require @has(start) and @has(goal)
+
+  var way: List<Cell> = [start], cell = start
+  while cell != goal {
+    cell = @neighbors(cell).min_by(next => @step_rank(start, goal, next)) else never
+    way.push(cell)
+  }
+
+  way
+}
+
+// A straight way steps to the neighbor for which this is least. That's the nearest to the goal, and
+// then to the line, since that's where a quick pointer went. The cell settles any last tie.
+fn Board.step_rank(self, start: Cell, goal: Cell, cell: Cell) -> (Int, i128, Int, Int) {
+  proved require @has(start) and @has(goal) and @has(cell)
+
+  (grid.distance(@layout, cell, goal), grid.drift(@layout, start, goal, cell), cell.y, cell.x)
+}
+
 // Claims are written in these terms.
 
 pub spec fn Board.are_neighbors(self, a: Cell, b: Cell) -> Bool {

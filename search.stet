@@ -42,7 +42,7 @@ fn Search.new(take board: Board, leg: [Cell], allowance: Cost, goal: Cell?) -> S
 }
 
 // Returns the cheapest way to the goal, and of those the shortest, or none if there's no way that
-// costs at most the allowance.
+// costs at most the allowance. If the straight way is allowed and as cheap as any, it returns that.
 pub fn cheapest_way(board: Board, leg: [Cell], allowance: Cost, goal: Cell) -> List<Cell>? {
   require leg.size > 0
   proved require board.is_chain(leg) and board.has(goal)
@@ -79,7 +79,22 @@ pub fn cheapest_way(board: Board, leg: [Cell], allowance: Cost, goal: Cell) -> L
     no_way_is_missed(search, marks, other.cells)
   }
 
-  way
+  // The order of the leads can't see to this, since it puts off a toll that every way has to pay.
+  straight = board.straight_way(search.start, goal)
+  if search.can_take(straight, marks[goal].cost) { straight } else { way }
+}
+
+// Whether each step between these adjacent cells is allowed, and they cost no more than a limit.
+fn Search.can_take(self, way: [Cell], limit: Cost) -> Bool {
+  var left = limit
+  for at in 1..way.size {
+    if @halts_at(way[at - 1]) or @taken.has(way[at]) { return false }
+    price = @board.step_cost(way[at - 1], way[at]) else return false
+    if price > left { return false }
+    left -= price
+  }
+
+  true
 }
 
 // Returns each cell that a way can end on within the allowance, with the least that the way costs
