@@ -200,6 +200,7 @@ cell that it entered, or cross its own path since the last pin.
 - Otherwise the route keeps its longest beginning that includes the pins and can reach the cell. It
   adds the cheapest way from there, and of those the shortest. If no such beginning can reach the
   cell, the route is unchanged.
+- If the straight way from there is allowed and as cheap as any, it's the one that's added.
 - The `Outcome` says what happened. `pointer` moves to the cell, unless that's off the board.
 - `press` points at the cell beside the pointer, across the side that the key faces. A key that
   faces a corner goes by rows and columns.
@@ -240,7 +241,8 @@ cell that it entered, or cross its own path since the last pin.
   It's only tested for those that do, as by drawing random numbers.
 
 **Only tested**
-- A way follows the straight line on open ground.
+- The straight way keeps to the line that's drawn between its ends. It's proved only that any two
+  cells have just one, and that it has the fewest steps.
 - Each `Direction` points the way that its name says.
 - `cell_at` returns the cell under a point, and `center` says where a cell is drawn.
 - Setting the same budget skips following the pointer, and following it would have changed nothing.

@@ -211,10 +211,26 @@ internal fn Board.least_cost_between(self, a: Cell, b: Cell) -> i128 {
 // Returns the way that a jump takes if every cell costs 1 and nothing is in the way.
 internal fn Board.straight_way(self, start: Cell, goal: Cell) -> List<Cell> {
   proved require @has(start) and @has(goal)
+  claim @is_straight(result) and result[0] == start and result[result.size - 1] == goal
+  claim result.size == grid.steps_between(@layout, start, goal) + 1
+  claim every at, cell in result {
+    grid.steps_between(@layout, cell, goal) == result.size - 1 - at
+  }
 
   var way: List<Cell> = [start], cell = start
   while cell != goal {
+    spec steps = grid.steps_between(@layout, start, goal)
+
+    decreases grid.steps_between(@layout, cell, goal)
+    invariant @has(cell) and way.size > 0 and way[0] == start and way[way.size - 1] == cell
+    invariant every at, earlier in way { grid.steps_between(@layout, earlier, goal) == steps - at }
+    invariant every at in 1..way.size { @is_straight_step(start, goal, way[at - 1], way[at]) }
+
+    proof a_neighbor_is_nearer(self, cell, goal)
+    spec from = cell
     cell = @neighbors(cell).min_by(next => @step_rank(start, goal, next)) else never
+    proof grid.a_step_gains_at_most_one(@layout, from, cell, goal)
+    prove grid.steps_between(@layout, cell, goal) == grid.steps_between(@layout, from, goal) - 1
     way.push(cell)
   }
 
@@ -256,6 +272,21 @@ pub spec fn Board.is_chain(self, cells: [Cell]) -> Bool {
     and (every i in 1..cells.size { grid.are_adjacent(@layout, cells[i - 1], cells[i]) })
     and (every i in 1..cells.size { @is_open(cells[i - 1], cells[i]) })
     and every i in 1..cells.size - 1 { not @is_halting(cells[i]) }
+}
+
+// Whether this is the straight way between its ends. It ignores all costs and obstacles.
+pub spec fn Board.is_straight(self, way: [Cell]) -> Bool {
+  way.size > 0 and every at in 1..way.size {
+    @is_straight_step(way[0], way[way.size - 1], way[at - 1], way[at])
+  }
+}
+
+spec fn Board.is_straight_step(self, start: Cell, goal: Cell, from: Cell, to: Cell) -> Bool {
+  @has(start) and @has(goal) and from != goal and @are_neighbors(from, to) and every other: Cell {
+    if @are_neighbors(from, other) {
+      @step_rank(start, goal, to) <= @step_rank(start, goal, other)
+    }
+  }
 }
 
 pub spec fn Board.price(self, cell: Cell) -> Int { @cost(cell) else 0 }
@@ -313,4 +344,50 @@ pub proof fn total_splits(board: Board, cells: [Cell], at: Int) {
   claim board.total(cells) == board.total(cells[..at + 1]) + board.total(cells[at..])
 
   if at < cells.size - 1 { total_splits(board, cells[..cells.size - 1], at) }
+}
+
+// The board's edges never make a straight way go round.
+proof fn a_neighbor_is_nearer(board: Board, cell: Cell, goal: Cell) {
+  require board.has(cell), board.has(goal), cell != goal
+  claim any next: Cell {
+    board.are_neighbors(cell, next)
+      and grid.steps_between(board.layout, next, goal)
+        < grid.steps_between(board.layout, cell, goal)
+  }
+
+  spec x = cell.x + (goal.x - cell.x).clamp(-1, 1)
+  spec y = cell.y + (goal.y - cell.y).clamp(-1, 1)
+  prove any next in [Cell { x, y: cell.y }, Cell { x: cell.x, y }, Cell { x, y }] {
+    board.are_neighbors(cell, next)
+      and grid.steps_between(board.layout, next, goal)
+        < grid.steps_between(board.layout, cell, goal)
+  } by {
+    cases board.layout
+  }
+}
+
+pub proof fn the_straight_way_is_unique(board: Board, a: [Cell], b: [Cell]) {
+  require board.is_straight(a), board.is_straight(b), a[0] == b[0], a.last() == b.last()
+  claim a == b
+
+  straight_ways_agree(board, a, b, min(a.size, b.size))
+}
+
+proof fn straight_ways_agree(board: Board, a: [Cell], b: [Cell], size: Int) {
+  require board.is_straight(a), board.is_straight(b), a[0] == b[0], a.last() == b.last()
+  require 0 < size <= min(a.size, b.size)
+  claim every at in 0..size { a[at] == b[at] }
+
+  if size > 1 { straight_ways_agree(board, a, b, size - 1) }
+}
+
+pub proof fn no_chain_is_shorter_than_the_distance(board: Board, cells: [Cell], at: Int) {
+  require board.is_chain(cells), 0 <= at < cells.size
+  decreases cells.size - at
+  claim grid.steps_between(board.layout, cells[at], cells[cells.size - 1]) <= cells.size - 1 - at
+
+  if at < cells.size - 1 {
+    no_chain_is_shorter_than_the_distance(board, cells, at + 1)
+    grid.a_step_gains_at_most_one(board.layout, cells[at], cells[at + 1], cells[cells.size - 1])
+  }
 }

@@ -393,6 +393,7 @@ fn Route.way_from(self, at: Size, goal: Cell) -> List<Cell>? {
     @is_best_way(at, way) and way[way.size - 1] == goal and search.has_no_repeats(way)
   }
 
+  claim if result is some(way) { @prefers_straight(at, way) }
   claim if result is none { @none_reach(at, goal) }
 
   // An importer's proof needs this step, to see that a beginning is within the budget too.
@@ -427,10 +428,12 @@ pub spec fn Route.has_followed(self, before: Route, cell: Cell) -> Bool {
   keeps_step = not before.can_step_to(cell) or @cells == before.cells + [cell]
 
   // Otherwise the longest such beginning is followed by the cheapest way, and of those the
-  // shortest.
+  // shortest. That's the straight way, unless it's barred or dearer.
   adds_best_way = before.can_step_to(cell) or every at in 0..before.cells.size {
     if before.can_reach(at, cell) and before.none_reach(at + 1, cell) {
-      at < @cells.size and before.is_best_way(at, @cells[at..])
+      at < @cells.size
+        and before.is_best_way(at, @cells[at..])
+        and before.prefers_straight(at, @cells[at..])
     }
   }
 
@@ -527,6 +530,18 @@ pub spec fn Route.is_best_way(self, at: Int, way: [Cell]) -> Bool {
   @can_follow(at, way) and every other: search.Way {
     if @can_follow(at, other.cells) and other.cells.last() == way.last() {
       (@board.total(way), way.size) <= (@board.total(other.cells), other.cells.size)
+    }
+  }
+}
+
+// Whether this is the straight way to its end, if that may follow from `at` and is as cheap.
+pub spec fn Route.prefers_straight(self, at: Int, way: [Cell]) -> Bool {
+  opaque
+  every other: search.Way {
+    if @board.is_straight(other.cells)
+        and @can_follow(at, other.cells)
+        and other.cells.last() == way.last() {
+      other.cells == way or @board.total(other.cells) > @board.total(way)
     }
   }
 }

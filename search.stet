@@ -6,7 +6,10 @@
 // looks at, and not on the size of the board.
 part proofs/search
 
-import ./board { Board, Cost, a_step_costs_what_it_gains }
+import ./board {
+  Board, Cost, a_step_costs_what_it_gains, no_chain_is_shorter_than_the_distance,
+  the_straight_way_is_unique, total_splits,
+}
 import ./grid { Cell }
 
 // The best way to a cell that has been found so far.
@@ -51,6 +54,7 @@ pub fn cheapest_way(board: Board, leg: [Cell], allowance: Cost, goal: Cell) -> L
   }
 
   claim if result is some(way) { is_best_way(board, leg, allowance, way) }
+  claim if result is some(way) { prefers_straight(board, leg, way) }
   claim if result is none {
     every way: Way {
       not (is_way(board, leg, allowance, way.cells) and way.cells.last() == goal)
@@ -81,13 +85,36 @@ pub fn cheapest_way(board: Board, leg: [Cell], allowance: Cost, goal: Cell) -> L
 
   // The order of the leads can't see to this, since it puts off a toll that every way has to pay.
   straight = board.straight_way(search.start, goal)
+  proof no_chain_is_shorter_than_the_distance(board, way, 0)
+  prove every other: Way {
+    if board.is_straight(other.cells)
+        and other.cells[0] == search.start
+        and other.cells.last() == goal {
+      other.cells == straight
+    }
+  } by {
+    the_straight_way_is_unique(board, other.cells, straight)
+  }
+
   if search.can_take(straight, marks[goal].cost) { straight } else { way }
 }
 
 // Whether each step between these adjacent cells is allowed, and they cost no more than a limit.
 fn Search.can_take(self, way: [Cell], limit: Cost) -> Bool {
+  proved require way.size > 0 and way[0] == @start and @taken.has(@start)
+  proved require @board.cost(@start) is not none
+  proved require every at in 1..way.size { grid.are_adjacent(@board.layout, way[at - 1], way[at]) }
+  claim result
+    == (@board.is_chain(way)
+      and @board.total(way) <= limit
+      and every at in 1..way.size { not @taken.has(way[at]) })
+
   var left = limit
   for at in 1..way.size {
+    invariant @board.is_chain(way[..at]) and left == limit - @board.total(way[..at]) and left >= 0
+    invariant every done in 1..at { not @taken.has(way[done]) }
+
+    proof total_splits(@board, way, at)
     if @halts_at(way[at - 1]) or @taken.has(way[at]) { return false }
     price = @board.step_cost(way[at - 1], way[at]) else return false
     if price > left { return false }
@@ -281,6 +308,15 @@ pub spec fn is_best_way(board: Board, leg: [Cell], allowance: Int, way: [Cell]) 
   every other: Way {
     if is_way(board, leg, allowance, other.cells) and other.cells.last() == way.last() {
       (board.total(way), way.size) <= (board.total(other.cells), other.cells.size)
+    }
+  }
+}
+
+// Whether this is the straight way to its end, unless that one is barred or dearer.
+pub spec fn prefers_straight(board: Board, leg: [Cell], way: [Cell]) -> Bool {
+  every other: Way {
+    if is_way(board, leg, board.total(way), other.cells) and other.cells.last() == way.last() {
+      not board.is_straight(other.cells) or other.cells == way
     }
   }
 }

@@ -2,6 +2,7 @@ part of route
 
 spec fn Route.is_branch_to(self, branch: Branch, goal: Cell) -> Bool {
   @is_best_way(branch.at, branch.way)
+    and @prefers_straight(branch.at, branch.way)
     and branch.way.last() == goal
     and search.has_no_repeats(branch.way)
 }
