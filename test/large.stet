@@ -20,6 +20,25 @@ fn time_move(what: Str, edit route: Route, cell: Cell, outcome: Outcome) -> igno
   timed(what, () => route.point_at(cell) == outcome)
 }
 
+// Points at a cell, which has to drop this many of the route's cells. That may take three times as
+// long as listing the range. A busy machine can slow either, so it gets three tries.
+fn time_short_reroute(what: Str, edit route: Route, cell: Cell, dropped: Size) {
+  (drawn, kept) = (copy route, route.cells.size - dropped)
+  for _ in 0..3 {
+    route = copy drawn
+    listing = timed("list the range {what}", () => route.range().has(cell))
+    rerouting = timed("drop {dropped} {what}", () => {
+      route.point_at(cell) == :rerouted
+        and route.cells[..kept] == drawn.cells[..kept]
+        and route.cells[kept] != drawn.cells[kept]
+    })
+
+    if rerouting <= listing * 3 { return }
+  }
+
+  panic("too slow: drop {dropped} {what}")
+}
+
 fn open_ground() {
   var route = Route.new(Board.new(:square, side, side, _ => 1), at(0, 0), 2 * last + 2)
   timed("trace 1,000 steps", () => {
@@ -100,6 +119,19 @@ fn obstacles() {
   timed("list the cells reachable among tolls", () => route.reachable().size > 0)
 }
 
+// The pointer goes one cell south, out of a long zone of control.
+fn one_key() {
+  board = Board.new(:square, side, side, _ => 1).with_crossings((_, _) => 1)
+  var route =
+    Route.new(board.with_halting(List.filled_by(990, x => at(x, 500))), at(0, 0), 1_000_000)
+  route.point_at(at(0, 500))
+  time_short_reroute("beside a zone of control", edit route, at(0, 501), 1)
+  is_right = route.cells[499] == at(0, 499) and route.cells.has(at(990, 500))
+  if not (is_right and route.cells.size == 2482 and route.cost() == 4962) {
+    panic("wrong answer: one key")
+  }
+}
+
 // The pointer rests on a cell that's walled in, so following it with the old budget is slow.
 fn many_pins() {
   walls = [at(last - 1, last), at(last, last - 1)]
@@ -143,5 +175,6 @@ fn main() {
   fenced_in()
   maze()
   obstacles()
+  one_key()
   many_pins()
 }
