@@ -364,6 +364,10 @@ fn Route.last_branch_to(self, goal: Cell) -> Branch? {
 
   claim if result is none { @none_reach(@anchor(), goal) }
 
+  // Each search may look at the whole range, so only a reroute that drops more than two cells may
+  // take more than three.
+  claim Route.way_from.calls.size <= 3 or (result is some(branch) and branch.at < @cells.size - 3)
+
   last = @cells.size - 1
   if not @is_halted() and @way_from(last, goal) is some(way) { return Branch { at: last, way } }
   if last == @anchor() { return none }

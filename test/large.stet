@@ -84,12 +84,12 @@ fn fenced_in() {
 }
 
 // One corridor winds through the whole board.
-fn maze() {
-  board = Board.new(:square, side, side, cell => {
-    gap = if cell.y % 4 == 1 { last } else { 0 }
-    if cell.y % 2 == 0 or cell.x == gap { 1 } else { none }
-  })
+fn is_corridor(cell: Cell) -> Bool {
+  cell.y % 2 == 0 or cell.x == if cell.y % 4 == 1 { last } else { 0 }
+}
 
+fn maze() {
+  board = Board.new(:square, side, side, cell => if is_corridor(cell) { 1 } else { none })
   var route = Route.new(board, at(0, 0), plenty)
   time_move("bridge half a million cells", edit route, at(0, last), :extended)
   timed("list their pieces", () => route.pieces().size == 500_500)
@@ -129,6 +129,39 @@ fn one_key() {
   is_right = route.cells[499] == at(0, 499) and route.cells.has(at(990, 500))
   if not (is_right and route.cells.size == 2482 and route.cost() == 4962) {
     panic("wrong answer: one key")
+  }
+}
+
+// A corridor winds through the board, and the route has passed a door near its end. The range is
+// small once there's a pin, and so is each search, but the route is still half a million cells.
+fn long_route() {
+  door = at(5, last)
+  board =
+    Board.new(:square, side, side, cell => if is_corridor(cell) or cell == door { 1 } else { none })
+  var route = Route.new(board.with_crossings((_, _) => 1), at(0, 0), plenty)
+  route.point_at(at(20, last - 1))
+  for is_pinned in [false, true] {
+    if is_pinned { route.pin() }
+    for dropped in 1..=2 {
+      var passed = copy route
+      passed.point_at(at(door.x - dropped, last - 1))
+      passed.insist_on_budget(passed.cost() + 4)
+      time_short_reroute("of half a million cells", edit passed, door, dropped)
+    }
+  }
+}
+
+// The route walls itself off from a door, and the far corner is dear. So a search tries all of the
+// even ground on its side before it gives up or goes in.
+fn even_ground() {
+  board = Board.new(:square, side, side, cell => {
+    if cell.y == 499 and cell.x != 300 { none } else if cell.x - cell.y == last - 1 { 9 } else { 1 }
+  })
+
+  for dropped in 1..=2 {
+    var route = Route.new(board, at(0, 500), plenty)
+    route.point_at(at(300 + dropped, 500))
+    time_short_reroute("on even ground", edit route, at(last, 0), dropped)
   }
 }
 
@@ -176,5 +209,7 @@ fn main() {
   maze()
   obstacles()
   one_key()
+  long_route()
+  even_ground()
   many_pins()
 }
