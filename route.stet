@@ -373,11 +373,19 @@ fn Route.last_branch_to(self, goal: Cell) -> Branch? {
   if last == @anchor() { return none }
 
   // If one beginning can reach the goal then so can each shorter one, by following the route. So a
-  // binary search finds the longest.
-  var best = Branch { at: @anchor(), way: try @way_from(@anchor(), goal) }, too_far = last
+  // binary search finds the longest. Most reroutes drop only a cell or two, so it looks there
+  // first.
+  near = max(last - 2, @anchor())
+  var (best, too_far) = match @way_from(near, goal) {
+    some(way) => (Branch { at: near, way }, last)
+    none if near == @anchor() => return none
+    none => (Branch { at: @anchor(), way: try @way_from(@anchor(), goal) }, near)
+  }
+
   while too_far - best.at > 1 {
     // The longest beginning ends at or after the best so far, and before `too_far`.
     invariant @is_branch_to(best, goal) and @none_reach(too_far, goal) and best.at < too_far <= last
+    invariant too_far <= last - 2 or Route.way_from.calls.size + (too_far - best.at) <= 4
 
     middle = best.at + (too_far - best.at) / 2
     match @way_from(middle, goal) {
