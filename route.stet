@@ -121,12 +121,13 @@ pub fn Route.point_at(edit self, cell: Cell) -> ignorable Outcome {
   }
 
   // A traced step is kept, even where going round is cheaper.
-  if @board.neighbors(@end()).has(cell) and @cost_after_step(@cost(), cell) is not none {
+  spent = @cost()
+  if @board.neighbors(@end()).has(cell) and @cost_after_step(spent, cell) is not none {
     @continue_from(last, [@end(), cell])
     return :extended
   }
 
-  Branch { at, way } = @last_branch_to(cell) else return :out_of_reach
+  Branch { at, way } = @last_branch_to(spent, cell) else return :out_of_reach
   proof branch_leaves_at_once(self, at, way)
   @continue_from(at, way)
   if at == last { :extended } else { :rerouted }
@@ -356,7 +357,8 @@ fn Route.costs_from(self, at: Size) -> Map<Cell, Cost> {
 data Branch { at: Size, way: List<Cell> }
 
 // Finds the longest beginning of the route that can still reach a goal that isn't on its last leg.
-fn Route.last_branch_to(self, goal: Cell) -> Branch? {
+fn Route.last_branch_to(self, spent: Cost, goal: Cell) -> Branch? {
+  proved require spent == @board.total(@cells)
   proved require @board.has(goal) and goal != @end()
   claim if result is some(branch) {
     @is_branch_to(branch, goal) and @none_reach(branch.at + 1, goal)
@@ -369,17 +371,20 @@ fn Route.last_branch_to(self, goal: Cell) -> Branch? {
   claim Route.way_from.calls.size <= 3 or (result is some(branch) and branch.at < @cells.size - 3)
 
   last = @cells.size - 1
-  if not @is_halted() and @way_from(last, goal) is some(way) { return Branch { at: last, way } }
+  if not @is_halted() and @way_from(spent, last, goal) is some(way) {
+    return Branch { at: last, way }
+  }
+
   if last == @anchor() { return none }
 
   // If one beginning can reach the goal then so can each shorter one, by following the route. So a
   // binary search finds the longest. Most reroutes drop only a cell or two, so it looks there
   // first.
   near = max(last - 2, @anchor())
-  var (best, too_far) = match @way_from(near, goal) {
+  var (best, too_far) = match @way_from(spent, near, goal) {
     some(way) => (Branch { at: near, way }, last)
     none if near == @anchor() => return none
-    none => (Branch { at: @anchor(), way: try @way_from(@anchor(), goal) }, near)
+    none => (Branch { at: @anchor(), way: try @way_from(spent, @anchor(), goal) }, near)
   }
 
   while too_far - best.at > 1 {
@@ -388,7 +393,7 @@ fn Route.last_branch_to(self, goal: Cell) -> Branch? {
     invariant too_far <= last - 2 or Route.way_from.calls.size + (too_far - best.at) <= 4
 
     middle = best.at + (too_far - best.at) / 2
-    match @way_from(middle, goal) {
+    match @way_from(spent, middle, goal) {
       some(way) => best = Branch { at: middle, way }
       none => too_far = middle
     }
@@ -398,8 +403,9 @@ fn Route.last_branch_to(self, goal: Cell) -> Branch? {
 }
 
 // Returns the cheapest way to the goal that could follow the route's cells up to `at`.
-fn Route.way_from(self, at: Size, goal: Cell) -> List<Cell>? {
+fn Route.way_from(self, spent: Cost, at: Size, goal: Cell) -> List<Cell>? {
   require @anchor() <= at < @cells.size
+  proved require spent == @board.total(@cells)
   proved require @board.has(goal) and not @halts_at(at)
   claim if result is some(way) {
     @is_best_way(at, way) and way[way.size - 1] == goal and search.has_no_repeats(way)
@@ -410,7 +416,9 @@ fn Route.way_from(self, at: Size, goal: Cell) -> List<Cell>? {
 
   // An importer's proof needs this step, to see that a beginning is within the budget too.
   proof total_splits(@board, @cells, at)
-  allowance = @budget - @board.cost_along(@cells[..at + 1])
+
+  // Only what's dropped is added up, since the part that's pinned may be far longer than a search.
+  allowance = @budget - spent + @board.cost_along(@cells[at..])
   way = search.cheapest_way(@board, @cells[@anchor()..at + 1], allowance, goal)
   proof later_beginnings_reach_less(self, at, goal)
   way
