@@ -183,7 +183,7 @@ pub fn costs_within(board: Board, leg: [Cell], allowance: Cost, spent: Cost) -> 
 fn Search.explore(self) -> Map<Cell, Mark> {
   claim @are_sound(result) and @are_complete(result)
 
-  var marks = Map<Cell, Mark>(), leads = Heap<Lead>()
+  var marks = Map<Cell, Mark>(), leads = Heap<Lead>(), swept_size = 0
   marks[@start] = Mark { cost: 0, steps: 0, previous: @start }
   leads.push(@lead_at(@start, marks[@start]), comes_first)
 
@@ -195,12 +195,33 @@ fn Search.explore(self) -> Map<Cell, Mark> {
 
     if lead.cell == @goal { break }
 
-    // A cell is queued again when a cheaper way to it is found, and its older lead is then stale.
-    if marks[lead.cell].cost < lead.cost { continue }
+    if is_stale(lead, marks) { continue }
     @expand(lead.cell, edit marks, edit leads)
+
+    // On even ground, stale leads would pile up behind the others and make each pop slow.
+    if leads.size > 2 * swept_size {
+      drop_stale(edit leads, marks)
+      swept_size = leads.size
+    }
   }
 
   marks
+}
+
+// A cell is queued again when a cheaper way to it is found, and its older lead is then stale.
+fn is_stale(lead: Lead, marks: Map<Cell, Mark>) -> Bool {
+  proved require marks.has(lead.cell)
+
+  marks[lead.cell].cost < lead.cost
+}
+
+fn drop_stale(edit leads: Heap<Lead>, marks: Map<Cell, Mark>) {
+  proved require every lead in leads.items() { marks.has(lead.cell) }
+  claim is_in_order(leads.items()) and leads.size <= old leads.size
+  claim every lead in leads.items() { (old leads).items().has(lead) }
+  claim every lead in (old leads).items() { is_stale(lead, marks) or leads.items().has(lead) }
+
+  leads = Heap.of(leads.unordered().filter(lead => not is_stale(lead, marks)), comes_first)
 }
 
 // Marks and queues each neighbor of a cell, if the way through that cell is its best so far.
