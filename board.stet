@@ -217,24 +217,30 @@ internal fn Board.straight_way(self, start: Cell, goal: Cell) -> List<Cell> {
     grid.steps_between(@layout, cell, goal) == result.size - 1 - at
   }
 
+  spec steps = grid.steps_between(@layout, start, goal)
   var way: List<Cell> = [start], cell = start
   while cell != goal {
-    spec steps = grid.steps_between(@layout, start, goal)
-
     decreases grid.steps_between(@layout, cell, goal)
     invariant @has(cell) and way.size > 0 and way[0] == start and way[way.size - 1] == cell
     invariant every at, earlier in way { grid.steps_between(@layout, earlier, goal) == steps - at }
     invariant every at in 1..way.size { @is_straight_step(start, goal, way[at - 1], way[at]) }
 
-    proof a_neighbor_is_nearer(self, cell, goal)
-    spec from = cell
-    cell = @neighbors(cell).min_by(next => @step_rank(start, goal, next)) else never
-    proof grid.a_step_gains_at_most_one(@layout, from, cell, goal)
-    prove grid.steps_between(@layout, cell, goal) == grid.steps_between(@layout, from, goal) - 1
+    cell = @straight_step(start, goal, cell)
     way.push(cell)
   }
 
   way
+}
+
+fn Board.straight_step(self, start: Cell, goal: Cell, from: Cell) -> Cell {
+  proved require @has(start) and @has(goal) and @has(from) and from != goal
+  claim @is_straight_step(start, goal, from, result)
+  claim grid.steps_between(@layout, result, goal) == grid.steps_between(@layout, from, goal) - 1
+
+  proof a_neighbor_is_nearer(self, from, goal)
+  next = @neighbors(from).min_by(cell => @step_rank(start, goal, cell)) else never
+  proof grid.a_step_gains_at_most_one(@layout, from, next, goal)
+  next
 }
 
 // A straight way steps to the neighbor for which this is least. That's the nearest to the goal, and

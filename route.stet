@@ -378,8 +378,8 @@ fn Route.last_branch_to(self, spent: Cost, goal: Cell) -> Branch? {
   if last == @anchor() { return none }
 
   // If one beginning can reach the goal then so can each shorter one, by following the route. So a
-  // binary search finds the longest. Most reroutes drop only a cell or two, so it looks there
-  // first.
+  // binary search finds the longest. It begins near the end, so that dropping a cell or two is
+  // quick however long the route is.
   near = max(last - 2, @anchor())
   var (best, too_far) = match @way_from(spent, near, goal) {
     some(way) => (Branch { at: near, way }, last)

@@ -221,7 +221,11 @@ fn drop_stale(edit leads: Heap<Lead>, marks: Map<Cell, Mark>) {
   claim every lead in leads.items() { (old leads).items().has(lead) }
   claim every lead in (old leads).items() { is_stale(lead, marks) or leads.items().has(lead) }
 
-  leads = Heap.of(leads.unordered().filter(lead => not is_stale(lead, marks)), comes_first)
+  fresh = leads.unordered().filter(lead => not is_stale(lead, marks))
+
+  // An importer's proof needs this step, to see that no other lead is lost.
+  prove every lead in leads.items() { is_stale(lead, marks) or fresh.has(lead) }
+  leads = Heap.of(fresh, comes_first)
 }
 
 // Marks and queues each neighbor of a cell, if the way through that cell is its best so far.
