@@ -165,6 +165,21 @@ fn even_ground() {
   }
 }
 
+// The budget only just reaches the far corner, so all three searches cover the board. This may take
+// a little more than three times as long as listing the range (NOTES.md), so it's only printed.
+fn tight_budget() {
+  var rng = random.new(1)
+  var route =
+    Route.new(Board.new(:hex_odd_rows, side, side, _ => 1 + rng.below(9)), at(40, 0), plenty)
+  for _ in 0..28 { route.press(:west) }
+  var preview = copy route
+  preview.point_at(at(last, last))
+  for _ in 0..2 { route.press(:west) }
+  route.insist_on_budget(preview.cost())
+  timed("list the range of a tight budget", () => route.range().has(at(last, last)))
+  time_move("drop 2 with a tight budget", edit route, at(last, last), :rerouted)
+}
+
 // The slowest event that's known. The route has walled off a door beside its start, so each of a
 // reroute's searches tries the whole board, and pays to look up every toll.
 fn deep_reroute() {
@@ -222,6 +237,7 @@ fn main() {
   one_key()
   long_route()
   even_ground()
+  tight_budget()
   deep_reroute()
   many_pins()
 }
