@@ -1,7 +1,11 @@
 # Notes
 
 ## Open questions about the spec
-None.
+- **Is a limit of three searches enough for a short reroute?** The ticket asks for at most three
+  times as long as listing the range. Dropping two cells takes three searches: from the end, from
+  the cell before it, and from the cell that's kept. Each can take a little longer than the listing,
+  so a jump from corner to corner, with a budget that only just pays for it, took up to 3.9 times as
+  long. Here that's accepted, since doing better would take a different kind of search.
 
 ## Rules that must always hold
 1. My route begins at my starting cell, and is a chain of adjacent passable cells. Squares that
@@ -38,6 +42,8 @@ None.
 19. If the straight way is allowed and as cheap as any, it's the way that a jump or a reroute adds.
     That's the way that a jump takes between the same cells on a board of the same layout and size,
     where every cell costs 1 and nothing is in the way.
+20. A reroute that drops only the last cell or two searches at most three times, however long my
+    route is, and should take at most three times as long as listing the range.
 
 ## Other rules that a user would notice
 - Where the straight way is barred or dearer, a cheapest way with the fewest steps is added.

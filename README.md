@@ -164,8 +164,13 @@ budget, and may replace what was drawn.
 ## Speed
 A search's work depends on the cells that it looks at, and on the route's length. On a board of 64
 by 64, a jump with its pieces and reachable cells took about 0.1 ms. On a million cells, a step took
-about 10 µs, and a search of the whole board half a second. A reroute may search about log2 of the
-route's length times, which took 5 s for a route right across a million cells of rough ground.
+about 10 µs, and a search of the whole board half a second.
+
+A reroute that drops only the last cell or two searches at most three times, however long the route
+is, and so does pointing at a cell that's out of reach. Each search takes at most about as long as
+`range()`. Such a reroute usually took once or twice as long as `range()`, and up to 3.9 times where
+all three searches covered the whole board. One that drops more may search about log2 of the route's
+length times, which took 4 s for a route right across a million cells of rough ground.
 
 A step to a neighbor that's allowed and affordable looks no further, whatever it costs. But a jump,
 even of two cells into dear ground or over a river, may search all that the budget reaches. So may a
@@ -176,6 +181,16 @@ board call `point_at` only when the mouse enters another cell. A new budget may 
 A board stores only the crossings that aren't free, and the cells that are marked. With all six
 million crossings of a million hexagons set, `with_crossings` took 1 s and 400 MB, and searches took
 about three times as long.
+
+### Limits
+- **The slowest event that's been timed took 17 s.** It rerouted all of a route of 1,000 cells, on a
+  million hexagons with a toll on every crossing. A longer route or a larger board can take longer.
+- **A web page's build is several times slower.** The times here are native, and JavaScript mostly
+  took five to ten times as long. That event took 113 s there.
+- **A step slows as the route grows very long.** At half a million cells it took 1.5 ms, or up to
+  50 ms with a toll on every crossing.
+- **A toll on every crossing of 1700 by 1700 hexagons runs a web page's build out of memory,** which
+  ends the process. A native build copes.
 
 ## What's proved, and what's tested
 A route, or a beginning of one, *can reach* a cell if it can go on to it from its end, within the
@@ -201,6 +216,8 @@ cell that it entered, or cross its own path since the last pin.
   adds the cheapest way from there, and of those the shortest. If no such beginning can reach the
   cell, the route is unchanged.
 - If the straight way from there is allowed and as cheap as any, it's the one that's added.
+- Finding a reroute that drops at most two cells takes at most three searches, and so does finding
+  that a cell is out of reach.
 - The `Outcome` says what happened. `pointer` moves to the cell, unless that's off the board.
 - `press` points at the cell beside the pointer, across the side that the key faces. A key that
   faces a corner goes by rows and columns.
@@ -233,8 +250,10 @@ cell that it entered, or cross its own path since the last pin.
   shape and pin agree with the route. A U-turn is always at a pin.
 
 **Where the proofs stop**
-- They say that a call ends, and not how soon. Tests limit the cells that a search looks at for a
-  step, and for a jump on open ground. test/large.stet prints the times on a million cells.
+- They say that a call ends, and not how soon. They count a reroute's searches only if it drops at
+  most two cells, and don't say how long a search takes. Tests limit the cells that one looks at for
+  a step, and for a jump on open ground. test/large.stet prints the times on a million cells, and
+  checks those of some short reroutes, and of insisting on a budget.
 - They don't cover running out of memory, or a panic or an endless loop in your `cost_of` or
   `toll_of`. A negative cost, toll, budget or size panics at the line where you pass it.
 - That a board has your costs and crossings is proved if `cost_of` and `toll_of` change nothing.
@@ -243,6 +262,7 @@ cell that it entered, or cross its own path since the last pin.
 **Only tested**
 - The straight way keeps to the line that's drawn between its ends. It's proved only that any two
   cells have just one, and that it has the fewest steps.
+- The examples above for moving an enemy and insisting on a budget. test/readme.sh runs their text.
 - Each `Direction` points the way that its name says.
 - `cell_at` returns the cell under a point, and `center` says where a cell is drawn.
 - Setting the same budget skips following the pointer, and following it would have changed nothing.
@@ -250,7 +270,7 @@ cell that it entered, or cross its own path since the last pin.
 Random games also compare all of the events, and what they return, with a slow model. They're played
 on every layout, with and without crossings and halting cells.
 
-`stet add` doesn't run these proofs, so it still mentions two loops that may not end. To prove in
+`stet add` doesn't run these proofs, so it still mentions three loops that may not end. To prove in
 your own program that the package neither panics nor hangs, put `claim never panics` and
 `claim terminates` on your function that calls it, as test/importer.sh does. A `must not panic` or
 `must terminate` line in your program can't use the package's proofs, and is refused.
