@@ -33,8 +33,8 @@
 13. If my route ends at the pointer and I can still afford it, a new budget leaves it exactly as I
     drew it.
 14. Setting the budget that I already have changes nothing.
-15. What README.md tells my game to do, when an enemy moves or a budget is refused, gives the answers
-    that it promises. After an enemy moves, those are the answers of a board that's made afresh.
+15. What README.md tells my game to do, when an enemy moves or a budget is refused, gives the
+    answers that it promises. After an enemy moves, they're those of a board that's made afresh.
 16. Setting a budget that can't pay for my route up to its last pin is refused, and changes nothing.
 17. Insisting on a budget is never refused. Afterwards my route is a beginning of what I drew, or it
     ends at the pointer. Every pin that the budget can pay for stays, with the route up to it.

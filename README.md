@@ -184,7 +184,8 @@ about three times as long.
 
 ### Limits
 - **The slowest event that's been timed took 17 s.** It rerouted all of a route of 1,000 cells, on a
-  million hexagons with a toll on every crossing. A longer route or a larger board can take longer.
+  million hexagons with a toll on every crossing (slow/deep_reroute.stet). A longer route or a
+  larger board can take longer.
 - **A web page's build is several times slower.** The times here are native, and JavaScript mostly
   took five to ten times as long. That event took 113 s there.
 - **A step slows as the route grows very long.** At half a million cells it took 1.5 ms, or up to

@@ -180,17 +180,6 @@ fn tight_budget() {
   time_move("drop 2 with a tight budget", edit route, at(last, last), :rerouted)
 }
 
-// The slowest event that's known. The route has walled off a door beside its start, so each of a
-// reroute's searches tries the whole board, and pays to look up every toll.
-fn deep_reroute() {
-  var rng = random.new(1)
-  board =
-    Board.new(:hex_odd_rows, side, side, cell => if cell.y == 1 and cell.x != 0 { none } else { 1 })
-  var route = Route.new(board.with_crossings((_, _) => 1 + rng.below(8)), at(0, 2), plenty)
-  for _ in 0..last { route.press(:east) }
-  time_move("back up 1,000 cells among tolls", edit route, at(last, 0), :rerouted)
-}
-
 // The pointer rests on a cell that's walled in, so following it with the old budget is slow.
 fn many_pins() {
   walls = [at(last - 1, last), at(last, last - 1)]
@@ -238,6 +227,5 @@ fn main() {
   long_route()
   even_ground()
   tight_budget()
-  deep_reroute()
   many_pins()
 }
