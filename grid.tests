@@ -1,6 +1,6 @@
-fn neighbors_of(layout: Layout, x: Int, y: Int) -> Text {
-  neighbors(layout, Cell { x, y }).map(cell => "{cell.x},{cell.y}").join(" ")
-}
+import ./helpers { at, listed }
+
+fn neighbors_of(layout: Layout, x: Int, y: Int) -> Text { listed(neighbors(layout, at(x, y))) }
 
 test "a cell's neighbors, clockwise from the top" {
   expect neighbors_of(:square, 3, 3) == "3,2 4,3 3,4 2,3"

@@ -1,20 +1,11 @@
 // Changes the budget while a route is being drawn, as an importer does.
-import drawroute { Board, Cost, Direction, Route }
-import ../helpers { at, board_of, listed }
+import drawroute { Route }
+import ../helpers { at, board_of, drawn, field, listed }
 
-// Starts at the top left, and presses each key in turn.
-fn drawn(board: Board, budget: Cost, keys: [Direction]) -> Route {
-  var route = Route.new(board, at(0, 0), budget)
-  for key in keys { route.press(key) }
-  route
-}
-
-fn detour() -> Route {
-  drawn(board_of(["1111", "1111"]), 8, [:south, :east, :north, :east, :east])
-}
+fn detour() -> Route { drawn(field(4, 2), 8, "south east north east east") }
 
 test "a dash catches up with a pointer that was out of reach" {
-  var route = drawn(board_of(["111111"]), 2, [:east, :east, :east, :east])
+  var route = drawn(field(6, 1), 2, "east east east east")
   expect route.end() == at(2, 0) and route.pointer == at(4, 0)
   expect route.set_budget(5) and listed(route.cells) == "0,0 1,0 2,0 3,0 4,0"
   expect route.cost() == 4 and route.budget_left() == 1
@@ -45,23 +36,23 @@ test "a route that can't reach the pointer any more keeps its longest affordable
 }
 
 test "the longest affordable beginning includes the free cells at its end" {
-  var route = drawn(board_of(["10010"]), 1, [:east, :east, :east, :east])
+  var route = drawn(board_of(["10010"]), 1, "east east east east")
   expect route.set_budget(0) and listed(route.cells) == "0,0 1,0 2,0"
 }
 
 test "a lower budget goes round a river, and a higher one wades to a pointer beside the end" {
-  river = board_of(["111", "111"]).with_crossings((from, to) => {
+  river = field(3, 2).with_crossings((from, to) => {
     if (from, to) == (at(0, 0), at(1, 0)) { 3 } else { 0 }
   })
 
-  var route = drawn(river, 4, [:east])
+  var route = drawn(river, 4, "east")
   expect listed(route.cells) == "0,0 1,0" and route.cost() == 4
   expect route.set_budget(3) and listed(route.cells) == "0,0 0,1 1,1 1,0" and route.cost() == 3
   expect route.set_budget(0) and route.set_budget(4) and listed(route.cells) == "0,0 1,0"
 }
 
 test "a higher budget takes a halted route round a zone of control" {
-  var route = drawn(board_of(["1111", "1111"]).with_halting([at(1, 0)]), 3, [:east, :east])
+  var route = drawn(field(4, 2).with_halting([at(1, 0)]), 3, "east east")
   expect route.is_halted() and route.end() == at(1, 0) and route.pointer == at(2, 0)
   expect route.set_budget(4) and listed(route.cells) == "0,0 0,1 1,1 2,1 2,0"
   expect route.cost() == 4 and not route.is_halted()
@@ -77,8 +68,8 @@ test "starting again keeps the new budget" {
 }
 
 test "on hexagons, a budget may go down, and then up to the largest" {
-  board = board_of(["1111", "1111"], :hex_odd_rows)
-  var route = drawn(board, 5, [:south_east, :east, :east, :north_east])
+  board = field(4, 2, :hex_odd_rows)
+  var route = drawn(board, 5, "south_east east east north_east")
   expect listed(route.cells) == "0,0 0,1 1,1 2,1 3,0" and route.cost() == 4
   expect route.set_budget(3) and listed(route.cells) == "0,0 1,0 2,0 3,0"
   expect route.set_budget(9223372036854775807) and listed(route.cells) == "0,0 1,0 2,0 3,0"
@@ -86,12 +77,7 @@ test "on hexagons, a budget may go down, and then up to the largest" {
 }
 
 // The detour, with a pin on its third cell, which costs 2 to get to.
-fn pinned_detour() -> Route {
-  var route = drawn(board_of(["1111", "1111"]), 8, [:south, :east])
-  route.pin()
-  for key in [Direction.north, :east, :east] { route.press(key) }
-  route
-}
+fn pinned_detour() -> Route { drawn(field(4, 2), 8, "south east pin north east east") }
 
 test "a lower budget may cut a route back as far as its last pin, which stays" {
   var route = pinned_detour()
@@ -107,7 +93,7 @@ test "a budget that can't pay for the pinned part is refused until the pin is re
 }
 
 test "insisting keeps the pins that a budget can pay for, even at the route's very end" {
-  var route = drawn(board_of(["1111111"]), 6, [])
+  var route = drawn(field(7, 1), 6)
   for x in [2, 4] {
     route.point_at(at(x, 0))
     route.pin()
@@ -123,7 +109,7 @@ test "insisting keeps the pins that a budget can pay for, even at the route's ve
 }
 
 test "after insisting has removed a pin, the route follows the pointer" {
-  var route = drawn(board_of(["1111", "1111"]), 8, [:south, :east, :north, :east])
+  var route = drawn(field(4, 2), 8, "south east north east")
   expect route.pin() and route.cost() == 4
   route.press(:east)
   route.insist_on_budget(3)

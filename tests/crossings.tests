@@ -1,8 +1,6 @@
 // Walls, rivers and ledges, as an importer uses them.
 import drawroute { Board, Cell, Cost, Route }
-import ../helpers { at, listed }
-
-fn field(width: Size, height: Size) -> Board { Board.new(:square, width, height, _ => 1) }
+import ../helpers { at, field, listed }
 
 // Gives a board one crossing that isn't free.
 fn with_crossing(board: Board, from: Cell, to: Cell, toll: Cost?) -> Board {
