@@ -92,16 +92,10 @@ test "a budget that can't pay for the pinned part is refused until the pin is re
   expect route.unpin() and route.set_budget(budget) and route.cost() == budget
 }
 
-test "insisting keeps the pins that a budget can pay for, even at the route's very end" {
-  var route = drawn(field(7, 1), 6)
-  for x in [2, 4] {
-    route.point_at(at(x, 0))
-    route.pin()
-  }
-
-  route.point_at(at(6, 0))
+test "insisting keeps just the pins that a budget can pay for, even at the route's very end" {
+  var route = drawn(field(7, 1), 6, each("2,0 pin 4,0 pin 6,0", "2,0 pin 4,0 pin 6,0 pin"))
   route.insist_on_budget(3)
-  expect route.end() == at(3, 0) and route.pins == [2]
+  expect route.budget == 3 and route.end() == at(3, 0) and route.pins == [2]
   route.insist_on_budget(2)
   expect route.end() == at(2, 0) and route.pins == [2]
   route.insist_on_budget(1)
@@ -114,4 +108,14 @@ test "after insisting has removed a pin, the route follows the pointer" {
   route.press(:east)
   route.insist_on_budget(3)
   expect listed(route.cells) == "0,0 1,0 2,0 3,0" and route.cost() == 3 and route.pins == []
+}
+
+test "insisting keeps the beginning that was drawn, if the pointer is out of reach" {
+  var route = drawn(field(5, 3), 4, "south south pin")
+  expect route.point_at(at(4, 0)) == :out_of_reach
+
+  before = route
+  expect not route.set_budget(1) and route == before
+  route.insist_on_budget(1)
+  expect listed(route.cells) == "0,0 0,1" and route.pins == [] and route.pointer == at(4, 0)
 }

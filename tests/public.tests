@@ -1,6 +1,6 @@
-// Uses the package as an importer does.
+// README.md's examples and the extremes of a board, as an importer meets them.
 import drawroute { BadStart, Board, Cell, Cost, Route }
-import ../helpers { at, listed }
+import ../helpers { at, field, listed }
 
 test "the README's example" {
   wall = Cell { x: 2, y: 1 }
@@ -14,7 +14,7 @@ test "the README's example" {
 }
 
 test "the README's wall, ledge, river and zone of control" {
-  (ground, enemy) = (Board.new(:square, 7, 1, _ => 1), Cell { x: 6, y: 0 })
+  (ground, enemy) = (field(7, 1), Cell { x: 6, y: 0 })
   terrain = ground.with_crossings((from, to) => match (from.x, to.x) {
     (0, 1) | (1, 0) if from.y == 0 => none
     (4, 3) => none
@@ -50,32 +50,8 @@ test "an enemy that's moved in the README's way blocks its new cell, and frees i
   expect route.cost() == 2 and route.is_halted()
 }
 
-test "insisting removes only the pins that a new budget can't pay for" {
-  var route = Route.new(Board.new(:square, 7, 1, _ => 1), Cell { x: 0, y: 0 }, 6)
-  for x in [2, 4, 6] {
-    route.point_at(Cell { x, y: 0 })
-    route.pin()
-  }
-
-  route.insist_on_budget(3)
-  expect route.budget == 3 and route.pins == [2] and route.end() == Cell { x: 3, y: 0 }
-}
-
-test "the README's way to insist on a budget keeps the beginning that was drawn" {
-  var route = Route.new(Board.new(:square, 5, 3, _ => 1), at(0, 0), 4)
-  route.press(:south)
-  route.press(:south)
-  route.pin()
-  expect route.point_at(at(4, 0)) == :out_of_reach
-
-  before = route
-  expect not route.set_budget(1) and route == before
-  route.insist_on_budget(1)
-  expect listed(route.cells) == "0,0 0,1" and route.pins == [] and route.pointer == at(4, 0)
-}
-
 test "a board with no cells has nowhere to start" {
-  board = Board.new(:square, each(0, 3), 0, _ => 1)
+  board = field(each(0, 3), 0)
   expect Route.new(board, Cell { x: 0, y: 0 }, 9) fails BadStart { .. }
 }
 
