@@ -58,6 +58,14 @@ test "a higher budget takes a halted route round a zone of control" {
   expect route.cost() == 4 and not route.is_halted()
 }
 
+test "a higher budget leaves the route as it is, while the pointer is on a wall" {
+  var route = drawn(board_of(["111#"]), 3, "east east east")
+  expect route.end() == at(2, 0) and route.pointer == at(3, 0)
+  expect route.set_budget(1) and listed(route.cells) == "0,0 1,0"
+  expect route.set_budget(3) and listed(route.cells) == "0,0 1,0" and route.pointer == at(3, 0)
+  expect route.reachable() == Map.of_pairs([(at(2, 0), 2)])
+}
+
 test "starting again keeps the new budget" {
   var route = detour()
   expect route.set_budget(3)
@@ -118,4 +126,19 @@ test "insisting keeps the beginning that was drawn, if the pointer is out of rea
   expect not route.set_budget(1) and route == before
   route.insist_on_budget(1)
   expect listed(route.cells) == "0,0 0,1" and route.pins == [] and route.pointer == at(4, 0)
+}
+
+test "insisting on less than a trip out and back cuts it off at the pointer" {
+  var route = drawn(field(5, 1), 8, "4,0 pin 1,0")
+  expect route.cost() == 7
+  route.insist_on_budget(3)
+  expect listed(route.cells) == "0,0 1,0" and route.cost() == 1 and route.pins == []
+  expect route.reachable() == Map.of_pairs([(at(2, 0), 2), (at(3, 0), 3)])
+}
+
+test "a budget of 0 pays for a pin that's free to reach" {
+  var route = drawn(board_of(["1011"]), 2, "east pin east pin east")
+  route.insist_on_budget(0)
+  expect listed(route.cells) == "0,0 1,0" and route.pins == [1] and route.pointer == at(3, 0)
+  expect route.range() == Map.of_pairs([(at(1, 0), 0)])
 }
