@@ -321,17 +321,33 @@ fn random_budget(route: Route, edit rng: random.Rng) -> Cost {
   }
 }
 
+// What a player can do in a turn. The more weight an event has, the more often it's picked.
+table Event        | weight: Int {
+  pin              | 4
+  unpin            | 4
+  reset            | 1
+  press            | 12
+  point_at         | 27
+  set_budget       | 16
+  insist_on_budget | 8
+}
+
+const drawing_events: List<Event> = [:pin, :unpin, :reset, :press, :point_at]
+
+fn random_event(events: [Event], edit rng: random.Rng) -> Event {
+  lots = events.flat_map(event => List.filled(event.weight, event))
+  lots[rng.below(lots.size)]
+}
+
+// Cells always have costs, and some are walls. Obstacles are crossings and halting cells.
+type Terrain = cells_only | obstacles
+
 // Takes random turns on a random board, and returns what each `point_at` did.
-fn play(
-  layout: Layout,
-  seed: Int,
-  has_obstacles: Bool,
-  changes_budget: Bool = false,
-) -> List<Outcome> {
+fn play(layout: Layout, seed: Int, terrain: Terrain, events: [Event]) -> List<Outcome> {
   var rng = random.new(seed), outcomes = List<Outcome>()
   var model = random_model(layout, edit rng)
   var board = Board.new(layout, model.width, model.height, cell => model.costs.get(cell))
-  if has_obstacles {
+  if terrain is :obstacles {
     model.add_obstacles(edit rng)
     board = model.with_obstacles(board)
   }
@@ -339,37 +355,22 @@ fn play(
   var route = Route.new(board, model.cells[0], model.budget)
 
   for _ in 0..60 {
-    match rng.below(if changes_budget { 72 } else { 48 }) {
-      0..=3 => expect route.pin() == model.pin()
-      4..=7 => {
+    match random_event(events, edit rng) {
+      :pin => expect route.pin() == model.pin()
+      :unpin => {
         was_pinned = route.unpin()
         expect was_pinned == model.unpin(route.cells)
       }
-      8 => {
+      :reset => {
         route.reset()
         model.reset()
       }
-      9..=20 => {
+      :press => {
         key = Direction.all[rng.below(8)]
         outcome = route.press(key)
         expect outcome == model.point_at(model.aim(key), route.cells)
       }
-      48..=63 => {
-        (before, budget) = (route, random_budget(route, edit rng))
-        is_set = route.set_budget(budget)
-        expect is_set == model.set_budget(budget, route.cells)
-        if before.end() == before.pointer and before.cost() <= budget {
-          expect route.cells == before.cells
-        }
-      }
-      64..=71 => {
-        budget = random_budget(route, edit rng)
-        var set = copy route
-        route.insist_on_budget(budget)
-        model.insist_on_budget(budget, route.cells)
-        if set.set_budget(budget) { expect route == set }
-      }
-      else => {
+      :point_at => {
         cell = cell_near(route.end(), edit rng)
         (reachable, range) = (route.reachable(), route.range())
         outcome = route.point_at(cell)
@@ -377,6 +378,21 @@ fn play(
         expect range.has(cell) == (route.end() == cell)
         expect outcome == model.point_at(cell, route.cells)
         outcomes.push(outcome)
+      }
+      :set_budget => {
+        (before, budget) = (route, random_budget(route, edit rng))
+        is_set = route.set_budget(budget)
+        expect is_set == model.set_budget(budget, route.cells)
+        if before.end() == before.pointer and before.cost() <= budget {
+          expect route.cells == before.cells
+        }
+      }
+      :insist_on_budget => {
+        budget = random_budget(route, edit rng)
+        var set = copy route
+        route.insist_on_budget(budget)
+        model.insist_on_budget(budget, route.cells)
+        if set.set_budget(budget) { expect route == set }
       }
     }
 
@@ -386,14 +402,16 @@ fn play(
   outcomes
 }
 
-test "a route agrees with the model" (layout: Layout, seed: u32) { _ = play(layout, seed, false) }
+test "a route agrees with the model" (layout: Layout, seed: u32) {
+  _ = play(layout, seed, :cells_only, drawing_events)
+}
 
 test "a route agrees with the model among obstacles" (layout: Layout, seed: u32) {
-  _ = play(layout, seed, true)
+  _ = play(layout, seed, :obstacles, drawing_events)
 }
 
 test "a route agrees with the model as its budget changes" (layout: Layout, seed: u32) {
-  _ = play(layout, seed, each(false, true), changes_budget: true)
+  _ = play(layout, seed, each(Terrain.all), Event.all)
 }
 
 test "on a plain board, every jump takes the model's straight way" {
@@ -435,8 +453,8 @@ test "jumps and reroutes over slopes and rivers agree with the model" (layout: L
 }
 
 test "the model's games meet every outcome often, on every layout" {
-  (layout, has_obstacles) = (each(Layout.all), each(false, true))
+  (layout, terrain) = (each(Layout.all), each(Terrain.all))
   var outcomes = List<Outcome>()
-  for seed in 0..100 { outcomes.append(play(layout, seed, has_obstacles)) }
+  for seed in 0..100 { outcomes.append(play(layout, seed, terrain, drawing_events)) }
   for outcome in Outcome.all { expect outcomes.count(met => met == outcome) >= 30 }
 }
