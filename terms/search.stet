@@ -1,0 +1,37 @@
+// The terms that a search's claims are written in.
+part of search
+
+// A list of cells of any length, for claims about all ways.
+pub spec data Way { cells: List<Cell> }
+
+// Whether a chain goes on from the end of a leg within an allowance, and doesn't enter the leg.
+pub spec fn is_way(board: Board, leg: [Cell], allowance: Int, way: [Cell]) -> Bool {
+  board.is_chain(way)
+    and way[0] == leg.last()
+    and board.total(way) <= allowance
+    and every i in 1..way.size { not leg.has(way[i]) }
+}
+
+// Whether no way to the same cell is cheaper, or as cheap and shorter.
+pub spec fn is_best_way(board: Board, leg: [Cell], allowance: Int, way: [Cell]) -> Bool {
+  every other: Way {
+    if is_way(board, leg, allowance, other.cells) and other.cells.last() == way.last() {
+      (board.total(way), way.size) <= (board.total(other.cells), other.cells.size)
+    }
+  }
+}
+
+// Whether this is the straight way to its end, unless that one is barred or dearer.
+pub spec fn prefers_straight(board: Board, leg: [Cell], way: [Cell]) -> Bool {
+  every other: Way {
+    if is_way(board, leg, board.total(way), other.cells) and other.cells.last() == way.last() {
+      not board.is_straight(other.cells) or other.cells == way
+    }
+  }
+}
+
+pub spec fn has_no_repeats(cells: [Cell]) -> Bool {
+  every j in 0..cells.size {
+    every i in 0..j { cells[i] != cells[j] }
+  }
+}
