@@ -1,4 +1,6 @@
 // The cells that a route may use, and what each step between them costs.
+part terms/board, proofs/board
+
 import ./grid { Cell, Layout }
 import ./screen { Point }
 
@@ -69,15 +71,15 @@ pub fn Board.with_crossings(self, toll_of: fn(Cell, Cell) -> Cost?) -> Board {
 
   var tolls = Map<(Cell, Cell), Cost?>()
   for y in 0..@height {
-    invariant @are_kept(tolls, toll_of, Cell { x: 0, y }, [])
+    invariant @are_tolls_so_far(tolls, toll_of, Cell { x: 0, y }, [])
 
     for x in 0..@width {
-      invariant @are_kept(tolls, toll_of, Cell { x, y }, [])
+      invariant @are_tolls_so_far(tolls, toll_of, Cell { x, y }, [])
 
       from = Cell { x, y }
       neighbors = @neighbors(from)
       for at, to in neighbors {
-        invariant @are_kept(tolls, toll_of, from, neighbors[..at])
+        invariant @are_tolls_so_far(tolls, toll_of, from, neighbors[..at])
 
         toll = toll_of(from, to)
         if toll != 0 { tolls[(from, to)] = toll }
@@ -86,6 +88,27 @@ pub fn Board.with_crossings(self, toll_of: fn(Cell, Cell) -> Cost?) -> Board {
   }
 
   Board { ..self, tolls: Frozen.of(tolls) }
+}
+
+// Whether `tolls` has just the crossings out of the cells before `next`, row by row, and those from
+// `next` to the cells in `done`. It may leave out one that's free.
+spec fn Board.are_tolls_so_far(
+  self,
+  tolls: Map<(Cell, Cell), Cost?>,
+  toll_of: fn(Cell, Cell) -> Cost?,
+  next: Cell,
+  done: [Cell],
+) -> Bool {
+  every from: Cell {
+    every to: Cell {
+      is_done = (from.y, from.x) < (next.y, next.x) or (from == next and done.has(to))
+      if is_done and @are_neighbors(from, to) {
+        toll_of(from, to) == if tolls.get((from, to)) is some(toll) { toll } else { 0 }
+      } else {
+        not tolls.has((from, to))
+      }
+    }
+  }
 }
 
 // Returns this board with new halting cells in place of its own. A route may enter one, but never
@@ -249,151 +272,4 @@ fn Board.step_rank(self, start: Cell, goal: Cell, cell: Cell) -> (Int, i128, Int
   proved require @has(start) and @has(goal) and @has(cell)
 
   (grid.distance(@layout, cell, goal), grid.drift(@layout, start, goal, cell), cell.y, cell.x)
-}
-
-// Claims are written in these terms.
-
-pub spec fn Board.are_neighbors(self, a: Cell, b: Cell) -> Bool {
-  @has(a) and @has(b) and grid.are_adjacent(@layout, a, b)
-}
-
-// Whether two boards have the same layout, size and cell costs.
-pub spec fn Board.has_cells_of(self, other: Board) -> Bool {
-  @layout == other.layout
-    and @width == other.width
-    and @height == other.height
-    and every cell: Cell { @cost(cell) == other.cost(cell) }
-}
-
-// Whether a step to an adjacent cell enters a passable one, by a crossing that isn't closed.
-pub spec fn Board.is_open(self, from: Cell, to: Cell) -> Bool {
-  @cost(to) is not none and @neighbor_toll(from, to) is not none
-}
-
-// Whether there's at least one cell, all are passable, and each is an open step from the one
-// before. Only the first and the last may be halting.
-pub spec fn Board.is_chain(self, cells: [Cell]) -> Bool {
-  cells.size > 0
-    and (every cell in cells { @cost(cell) is not none })
-    and (every i in 1..cells.size { grid.are_adjacent(@layout, cells[i - 1], cells[i]) })
-    and (every i in 1..cells.size { @is_open(cells[i - 1], cells[i]) })
-    and every i in 1..cells.size - 1 { not @is_halting(cells[i]) }
-}
-
-// Whether this is the straight way between its ends. It ignores all costs and obstacles.
-pub spec fn Board.is_straight(self, way: [Cell]) -> Bool {
-  way.size > 0 and every at in 1..way.size {
-    @is_straight_step(way[0], way[way.size - 1], way[at - 1], way[at])
-  }
-}
-
-spec fn Board.is_straight_step(self, start: Cell, goal: Cell, from: Cell, to: Cell) -> Bool {
-  @has(start) and @has(goal) and from != goal and @are_neighbors(from, to) and every other: Cell {
-    if @are_neighbors(from, other) {
-      @step_rank(start, goal, to) <= @step_rank(start, goal, other)
-    }
-  }
-}
-
-pub spec fn Board.price(self, cell: Cell) -> Int { @cost(cell) else 0 }
-
-// A step costs the cell that it enters, plus its toll.
-pub spec fn Board.step_price(self, from: Cell, to: Cell) -> Int {
-  @price(to) + (@neighbor_toll(from, to) else 0)
-}
-
-// What all of the steps between these cells cost.
-pub spec fn Board.total(self, cells: [Cell]) -> Int {
-  claim result >= 0
-
-  if cells.size <= 1 { return 0 }
-  @total(cells[..cells.size - 1]) + @step_price(cells[cells.size - 2], cells[cells.size - 1])
-}
-
-pub spec fn Board.estimate(self, a: Cell, b: Cell) -> Int {
-  claim result >= 0 and (a != b or result == 0)
-
-  steps = grid.steps_between(@layout, a, b)
-  if steps == 0 { 0 } else { @least_cost * (steps - 1) + @price(b) }
-}
-
-pub proof fn a_step_costs_what_it_gains(board: Board, from: Cell, to: Cell, goal: Cell) {
-  require grid.are_adjacent(board.layout, from, to), board.cost(to) is not none
-  claim board.estimate(from, goal) <= board.price(to) + board.estimate(to, goal)
-
-  grid.a_step_gains_at_most_one(board.layout, from, to, goal)
-}
-
-// Whether `tolls` has just the crossings out of the cells before `next`, row by row, and those from
-// `next` to the cells in `done`. It may leave out one that's free.
-spec fn Board.are_kept(
-  self,
-  tolls: Map<(Cell, Cell), Cost?>,
-  toll_of: fn(Cell, Cell) -> Cost?,
-  next: Cell,
-  done: [Cell],
-) -> Bool {
-  every from: Cell {
-    every to: Cell {
-      is_done = (from.y, from.x) < (next.y, next.x) or (from == next and done.has(to))
-      if is_done and @are_neighbors(from, to) {
-        toll_of(from, to) == if tolls.get((from, to)) is some(toll) { toll } else { 0 }
-      } else {
-        not tolls.has((from, to))
-      }
-    }
-  }
-}
-
-pub proof fn total_splits(board: Board, cells: [Cell], at: Int) {
-  require 0 <= at < cells.size
-  claim board.total(cells) == board.total(cells[..at + 1]) + board.total(cells[at..])
-
-  if at < cells.size - 1 { total_splits(board, cells[..cells.size - 1], at) }
-}
-
-// The board's edges never make a straight way go round.
-proof fn a_neighbor_is_nearer(board: Board, cell: Cell, goal: Cell) {
-  require board.has(cell), board.has(goal), cell != goal
-  claim any next: Cell {
-    board.are_neighbors(cell, next)
-      and grid.steps_between(board.layout, next, goal)
-        < grid.steps_between(board.layout, cell, goal)
-  }
-
-  spec x = cell.x + (goal.x - cell.x).clamp(-1, 1)
-  spec y = cell.y + (goal.y - cell.y).clamp(-1, 1)
-  prove any next in [Cell { x, y: cell.y }, Cell { x: cell.x, y }, Cell { x, y }] {
-    board.are_neighbors(cell, next)
-      and grid.steps_between(board.layout, next, goal)
-        < grid.steps_between(board.layout, cell, goal)
-  } by {
-    cases board.layout
-  }
-}
-
-pub proof fn the_straight_way_is_unique(board: Board, a: [Cell], b: [Cell]) {
-  require board.is_straight(a), board.is_straight(b), a[0] == b[0], a.last() == b.last()
-  claim a == b
-
-  straight_ways_agree(board, a, b, min(a.size, b.size))
-}
-
-proof fn straight_ways_agree(board: Board, a: [Cell], b: [Cell], size: Int) {
-  require board.is_straight(a), board.is_straight(b), a[0] == b[0], a.last() == b.last()
-  require 0 < size <= min(a.size, b.size)
-  claim every at in 0..size { a[at] == b[at] }
-
-  if size > 1 { straight_ways_agree(board, a, b, size - 1) }
-}
-
-pub proof fn no_chain_is_shorter_than_the_distance(board: Board, cells: [Cell], at: Int) {
-  require board.is_chain(cells), 0 <= at < cells.size
-  decreases cells.size - at
-  claim grid.steps_between(board.layout, cells[at], cells[cells.size - 1]) <= cells.size - 1 - at
-
-  if at < cells.size - 1 {
-    no_chain_is_shorter_than_the_distance(board, cells, at + 1)
-    grid.a_step_gains_at_most_one(board.layout, cells[at], cells[at + 1], cells[cells.size - 1])
-  }
 }

@@ -1,0 +1,66 @@
+// The terms that claims about a board are written in.
+part of board
+
+pub spec fn Board.are_neighbors(self, a: Cell, b: Cell) -> Bool {
+  @has(a) and @has(b) and grid.are_adjacent(@layout, a, b)
+}
+
+// Whether two boards have the same layout, size and cell costs.
+pub spec fn Board.has_cells_of(self, other: Board) -> Bool {
+  @layout == other.layout
+    and @width == other.width
+    and @height == other.height
+    and every cell: Cell { @cost(cell) == other.cost(cell) }
+}
+
+// Whether a step to an adjacent cell enters a passable one, by a crossing that isn't closed.
+pub spec fn Board.is_open(self, from: Cell, to: Cell) -> Bool {
+  @cost(to) is not none and @neighbor_toll(from, to) is not none
+}
+
+// Whether there's at least one cell, all are passable, and each is an open step from the one
+// before. Only the first and the last may be halting.
+pub spec fn Board.is_chain(self, cells: [Cell]) -> Bool {
+  cells.size > 0
+    and (every cell in cells { @cost(cell) is not none })
+    and (every i in 1..cells.size { grid.are_adjacent(@layout, cells[i - 1], cells[i]) })
+    and (every i in 1..cells.size { @is_open(cells[i - 1], cells[i]) })
+    and every i in 1..cells.size - 1 { not @is_halting(cells[i]) }
+}
+
+// Whether this is the straight way between its ends. It ignores all costs and obstacles.
+pub spec fn Board.is_straight(self, way: [Cell]) -> Bool {
+  way.size > 0 and every at in 1..way.size {
+    @is_straight_step(way[0], way[way.size - 1], way[at - 1], way[at])
+  }
+}
+
+spec fn Board.is_straight_step(self, start: Cell, goal: Cell, from: Cell, to: Cell) -> Bool {
+  @has(start) and @has(goal) and from != goal and @are_neighbors(from, to) and every other: Cell {
+    if @are_neighbors(from, other) {
+      @step_rank(start, goal, to) <= @step_rank(start, goal, other)
+    }
+  }
+}
+
+pub spec fn Board.price(self, cell: Cell) -> Int { @cost(cell) else 0 }
+
+// A step costs the cell that it enters, plus its toll.
+pub spec fn Board.step_price(self, from: Cell, to: Cell) -> Int {
+  @price(to) + (@neighbor_toll(from, to) else 0)
+}
+
+// What all of the steps between these cells cost.
+pub spec fn Board.total(self, cells: [Cell]) -> Int {
+  claim result >= 0
+
+  if cells.size <= 1 { return 0 }
+  @total(cells[..cells.size - 1]) + @step_price(cells[cells.size - 2], cells[cells.size - 1])
+}
+
+pub spec fn Board.estimate(self, a: Cell, b: Cell) -> Int {
+  claim result >= 0 and (a != b or result == 0)
+
+  steps = grid.steps_between(@layout, a, b)
+  if steps == 0 { 0 } else { @least_cost * (steps - 1) + @price(b) }
+}
