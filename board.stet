@@ -190,8 +190,8 @@ pub fn Board.center(self, cell: Cell) -> Point { screen.center(@layout, cell) }
 
 // Returns what a step to an adjacent cell costs, or none if no budget allows it.
 internal fn Board.step_cost(self, from: Cell, to: Cell) -> Cost? {
-  claim if @is_open(from, to) and @step_price(from, to) <= Int.max_value() {
-    result is some(cost) and cost == @step_price(from, to)
+  claim if @is_open(from, to) and @spec_step_cost(from, to) <= Int.max_value() {
+    result is some(cost) and cost == @spec_step_cost(from, to)
   } else {
     result is none
   }
@@ -203,15 +203,15 @@ internal fn Board.step_cost(self, from: Cell, to: Cell) -> Cost? {
 // Returns the cost of all of a chain's steps.
 internal fn Board.cost_along(self, chain: [Cell]) -> Cost {
   proved require @is_chain(chain)
-  proved require @total(chain) <= Int.max_value()
-  claim result == @total(chain)
+  proved require @spec_cost_along(chain) <= Int.max_value()
+  claim result == @spec_cost_along(chain)
 
   var total = 0
   for at in 1..chain.size {
     // An importer's proof needs this step, to see that the sum can't overflow.
-    invariant total == @total(chain[..at])
+    invariant total == @spec_cost_along(chain[..at])
 
-    proof total_splits(self, chain, at)
+    proof cost_along_splits(self, chain, at)
     total += @step_cost(chain[at - 1], chain[at]) else never
   }
 
@@ -222,7 +222,7 @@ internal fn Board.cost_along(self, chain: [Cell]) -> Cost {
 // Without that, a search for a dear cell would first try all of the cheaper ground around it.
 internal fn Board.least_cost_between(self, a: Cell, b: Cell) -> i128 {
   proved require @has(a) and @has(b)
-  claim result == @estimate(a, b)
+  claim result == @spec_least_cost_between(a, b)
 
   steps = grid.distance(@layout, a, b)
   if steps == 0 { return 0 }

@@ -6,7 +6,7 @@ data Branch { at: Size, way: List<Cell> }
 
 // Finds the longest beginning of the route that can still reach a goal that isn't on its last leg.
 fn Route.last_branch_to(self, spent: Cost, goal: Cell) -> Branch? {
-  proved require spent == @board.total(@cells)
+  proved require spent == @board.spec_cost_along(@cells)
   proved require @board.has(goal) and goal != @end()
   claim if result is some(branch) {
     @is_branch_to(branch, goal) and @none_reach(branch.at + 1, goal)
@@ -53,7 +53,7 @@ fn Route.last_branch_to(self, spent: Cost, goal: Cell) -> Branch? {
 // Returns the cheapest way to the goal that could follow the route's cells up to `at`.
 fn Route.way_from(self, spent: Cost, at: Size, goal: Cell) -> List<Cell>? {
   require @anchor() <= at < @cells.size
-  proved require spent == @board.total(@cells)
+  proved require spent == @board.spec_cost_along(@cells)
   proved require @board.has(goal) and not @halts_at(at)
   claim if result is some(way) {
     @is_best_way(at, way) and way[way.size - 1] == goal and search.has_no_repeats(way)
@@ -63,7 +63,7 @@ fn Route.way_from(self, spent: Cost, at: Size, goal: Cell) -> List<Cell>? {
   claim if result is none { @none_reach(at, goal) }
 
   // An importer's proof needs this step, to see that a beginning is within the budget too.
-  proof total_splits(@board, @cells, at)
+  proof cost_along_splits(@board, @cells, at)
 
   // Only what's dropped is added up, since the part that's pinned may be far longer than a search.
   allowance = @budget - spent + @board.cost_along(@cells[at..])

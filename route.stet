@@ -2,7 +2,7 @@
 part reroute, terms/route, proofs/route
 
 import ./arrow { Piece }
-import ./board { Board, Cost, total_splits }
+import ./board { Board, Cost, cost_along_splits }
 import ./grid { Cell, Direction }
 import ./search
 
@@ -18,7 +18,7 @@ pub type Route {
   pub readonly pointer: Cell,
 } where cells.size > 0
   claim @board.is_chain(@cells)
-  claim @board.total(@cells) <= @budget
+  claim @board.spec_cost_along(@cells) <= @budget
   claim every i, pin in @pins {
     0 < pin < @cells.size and every j in 0..i { @pins[j] < pin }
   }
@@ -70,13 +70,13 @@ pub fn Route.end(self) -> Cell {
 
 // The starting cell is free, and each step costs the cell that it enters plus its toll.
 pub fn Route.cost(self) -> Cost {
-  claim result == @board.total(@cells) and result <= @budget
+  claim result == @board.spec_cost_along(@cells) and result <= @budget
 
   @board.cost_along(@cells)
 }
 
 pub fn Route.budget_left(self) -> Cost {
-  claim @board.total(@cells) + result == @budget
+  claim @board.spec_cost_along(@cells) + result == @budget
 
   @budget - @cost()
 }
@@ -136,10 +136,10 @@ pub fn Route.point_at(edit self, cell: Cell) -> ignorable Outcome {
 // Returns what the route would cost after one more step, into a neighbor of its end that isn't on
 // its last leg. Returns none if that step isn't allowed or can't be afforded.
 fn Route.cost_after_step(self, spent: Cost, cell: Cell) -> Cost? {
-  proved require spent == @board.total(@cells)
+  proved require spent == @board.spec_cost_along(@cells)
   proved require @board.are_neighbors(@end(), cell) and not @cells[@anchor()..].has(cell)
   claim (result is not none) == @can_step_to(cell)
-  claim if result is some(cost) { cost == @board.total(@cells + [cell]) }
+  claim if result is some(cost) { cost == @board.spec_cost_along(@cells + [cell]) }
 
   if @is_halted() { return none }
   step = try @board.step_cost(@end(), cell)
@@ -231,7 +231,7 @@ fn Route.join_last_legs(edit self) {
 // follows the pointer. Returns false, and does nothing, if the budget can't pay for the route up to
 // its last pin. To remove pins instead, call `insist_on_budget`.
 pub fn Route.set_budget(edit self, budget: Cost) -> Bool {
-  claim result == (@board.total((old @cells)[..(old self).anchor() + 1]) <= budget)
+  claim result == (@board.spec_cost_along((old @cells)[..(old self).anchor() + 1]) <= budget)
   claim @budget == if result { budget } else { old @budget }
   claim @pointer == old @pointer and @pins == old @pins
   claim (old @cells)[..@anchor() + 1].is_prefix_of(@cells)
@@ -274,12 +274,16 @@ pub fn Route.insist_on_budget(edit self, budget: Cost) {
 // Returns the position in `cells` where the longest beginning that a budget can pay for ends.
 fn Route.last_affordable(self, budget: Cost) -> Size {
   claim result < @cells.size
-  claim every at in 0..@cells.size { (@board.total(@cells[..at + 1]) <= budget) == (at <= result) }
+  claim every at in 0..@cells.size {
+    (@board.spec_cost_along(@cells[..at + 1]) <= budget) == (at <= result)
+  }
 
   var last = @cells.size - 1, cost = @cost()
   while cost > budget {
-    invariant 0 <= last < @cells.size and cost == @board.total(@cells[..last + 1])
-    invariant every at in last + 1..@cells.size { @board.total(@cells[..at + 1]) > budget }
+    invariant 0 <= last < @cells.size and cost == @board.spec_cost_along(@cells[..last + 1])
+    invariant every at in last + 1..@cells.size {
+      @board.spec_cost_along(@cells[..at + 1]) > budget
+    }
 
     cost -= @board.step_cost(@cells[last - 1], @cells[last]) else never
     last -= 1
@@ -320,7 +324,7 @@ pub fn Route.reachable(self) -> Map<Cell, Cost> {
     invariant every other: Cell { costs.has(other) == least.has(other) }
     invariant every other, cost in costs {
       if neighbors[..at].has(other) and @can_step_to(other) {
-        cost == @board.total(@cells + [other])
+        cost == @board.spec_cost_along(@cells + [other])
       } else {
         cost == least[other]
       }
@@ -349,7 +353,7 @@ fn Route.costs_from(self, at: Size) -> Map<Cell, Cost> {
   claim every cell, cost in result { @is_least_cost(at, cell, cost) }
 
   // An importer's proof needs this step, to see that a beginning is within the budget too.
-  proof total_splits(@board, @cells, at)
+  proof cost_along_splits(@board, @cells, at)
   spent = @board.cost_along(@cells[..at + 1])
   search.costs_within(@board, @cells[@anchor()..at + 1], @budget - spent, spent)
 }

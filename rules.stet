@@ -14,7 +14,7 @@ pub proof fn a_route_ends_in_any_halting_cell_that_it_enters(route: Route, at: I
 pub proof fn a_route_costs_its_cells_and_tolls(route: Route) {
   claim route.cost() == cells_and_tolls(route.board, route.cells) and route.cost() <= route.budget
 
-  the_total_is_cells_and_tolls(route.board, route.cells)
+  a_chain_costs_its_cells_and_tolls(route.board, route.cells)
 }
 
 spec fn cells_and_tolls(board: Board, cells: [Cell]) -> Int {
@@ -23,11 +23,13 @@ spec fn cells_and_tolls(board: Board, cells: [Cell]) -> Int {
   })
 }
 
-proof fn the_total_is_cells_and_tolls(board: Board, cells: [Cell]) {
+proof fn a_chain_costs_its_cells_and_tolls(board: Board, cells: [Cell]) {
   require board.is_chain(cells)
-  claim board.total(cells) == cells_and_tolls(board, cells)
+  claim board.spec_cost_along(cells) == cells_and_tolls(board, cells)
 
-  if cells.size > 1 { the_total_is_cells_and_tolls(board, cells[..cells.size - 1]) }
+  if cells.size > 1 {
+    a_chain_costs_its_cells_and_tolls(board, cells[..cells.size - 1])
+  }
 }
 
 pub fn a_reachable_cell_costs_what_was_shown(edit route: Route, cell: Cell) -> Bool {
@@ -54,7 +56,7 @@ pub fn the_same_budget_changes_nothing(edit route: Route) -> Bool {
   route.set_budget(route.budget)
 }
 
-pub fn no_budget_changes_a_route_up_to_a_pin(edit route: Route, budget: Cost) {
+pub fn setting_a_budget_changes_nothing_up_to_a_pin(edit route: Route, budget: Cost) {
   claim route.pins == old route.pins
   claim every pin in route.pins { route.cells[..pin + 1] == (old route.cells)[..pin + 1] }
 
@@ -71,7 +73,7 @@ pub fn insisting_keeps_just_the_pins_that_it_can_pay_for(edit route: Route, budg
   claim route.pins.all(pin => (old route.pins).has(pin))
   claim every pin in old route.pins {
     spec drawn = (old route.cells)[..pin + 1]
-    if route.board.total(drawn) <= budget {
+    if route.board.spec_cost_along(drawn) <= budget {
       route.pins.has(pin) and drawn.is_prefix_of(route.cells)
     } else {
       not route.pins.has(pin)

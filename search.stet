@@ -8,7 +8,7 @@ part terms/search, proofs/search
 
 import ./board {
   Board, Cost, a_step_costs_what_it_gains, no_chain_is_shorter_than_the_distance,
-  the_straight_way_is_unique, total_splits,
+  the_straight_way_is_unique, cost_along_splits,
 }
 import ./grid { Cell }
 
@@ -77,7 +77,7 @@ pub fn cheapest_way(board: Board, leg: [Cell], allowance: Cost, goal: Cell) -> L
   proof marks_lead_to_a_way(search, marks, way)
   prove every other: Way {
     if is_way(board, leg, allowance, other.cells) and other.cells.last() == goal {
-      is_as_good(marks[goal], board.total(other.cells), other.cells.size - 1)
+      is_as_good(marks[goal], board.spec_cost_along(other.cells), other.cells.size - 1)
     }
   } by {
     no_way_is_missed(search, marks, other.cells)
@@ -106,16 +106,18 @@ fn Search.can_take(self, way: [Cell], limit: Cost) -> Bool {
   proved require every at in 1..way.size { grid.are_adjacent(@board.layout, way[at - 1], way[at]) }
   claim result
     == (@board.is_chain(way)
-      and @board.total(way) <= limit
+      and @board.spec_cost_along(way) <= limit
       and every at in 1..way.size { not @taken.has(way[at]) })
 
   var left = limit
   for at in 1..way.size {
-    invariant @board.is_chain(way[..at]) and left == limit - @board.total(way[..at]) and left >= 0
+    invariant @board.is_chain(way[..at])
+      and left == limit - @board.spec_cost_along(way[..at])
+      and left >= 0
     invariant every done in 1..at { not @taken.has(way[done]) }
 
-    proof total_splits(@board, way, at)
-    if @halts_at(way[at - 1]) or @taken.has(way[at]) { return false }
+    proof cost_along_splits(@board, way, at)
+    if @cannot_leave(way[at - 1]) or @taken.has(way[at]) { return false }
     price = @board.step_cost(way[at - 1], way[at]) else return false
     if price > left { return false }
     left -= price
@@ -132,7 +134,7 @@ pub fn costs_within(board: Board, leg: [Cell], allowance: Cost, spent: Cost) -> 
   claim every way: Way {
     if is_way(board, leg, allowance, way.cells) {
       result.get(way.cells[way.cells.size - 1]) is some(cost)
-        and cost <= spent + board.total(way.cells)
+        and cost <= spent + board.spec_cost_along(way.cells)
     }
   }
 
@@ -140,7 +142,7 @@ pub fn costs_within(board: Board, leg: [Cell], allowance: Cost, spent: Cost) -> 
     any way: Way {
       is_way(board, leg, allowance, way.cells)
         and way.cells.last() == cell
-        and spent + board.total(way.cells) <= cost
+        and spent + board.spec_cost_along(way.cells) <= cost
     }
   }
 
@@ -148,7 +150,8 @@ pub fn costs_within(board: Board, leg: [Cell], allowance: Cost, spent: Cost) -> 
   marks = search.explore()
   prove every way: Way {
     if is_way(board, leg, allowance, way.cells) {
-      marks.get(way.cells[way.cells.size - 1]) is some(mark) and mark.cost <= board.total(way.cells)
+      marks.get(way.cells[way.cells.size - 1]) is some(mark)
+        and mark.cost <= board.spec_cost_along(way.cells)
     }
   } by {
     no_way_is_missed(search, marks, way.cells)
@@ -158,7 +161,7 @@ pub fn costs_within(board: Board, leg: [Cell], allowance: Cost, spent: Cost) -> 
     spec way = Way { cells: search.marked_way(marks, cell) }
     is_way(board, leg, allowance, way.cells)
       and way.cells.last() == cell
-      and board.total(way.cells) <= mark.cost
+      and board.spec_cost_along(way.cells) <= mark.cost
   } by {
     marks_lead_to_a_way(search, marks, search.marked_way(marks, cell))
   }
@@ -241,7 +244,7 @@ fn Search.expand(self, from: Cell, edit marks: Map<Cell, Mark>, edit leads: Heap
   claim are_ranked(marks)
   claim @progress(marks, leads.size) <= @progress(old marks, old leads.size)
 
-  if @halts_at(from) { return }
+  if @cannot_leave(from) { return }
 
   here = marks[from]
   neighbors = grid.neighbors(@board.layout, from)
@@ -267,7 +270,8 @@ fn Search.expand(self, from: Cell, edit marks: Map<Cell, Mark>, edit leads: Heap
   }
 }
 
-fn Search.halts_at(self, cell: Cell) -> Bool { @board.is_halting(cell) and cell != @start }
+// A way never goes on from a halting cell, unless that's where it begins.
+fn Search.cannot_leave(self, cell: Cell) -> Bool { @board.is_halting(cell) and cell != @start }
 
 fn is_better(a: Mark, b: Mark) -> Bool {
   a.cost < b.cost or (a.cost == b.cost and a.steps < b.steps)
@@ -275,7 +279,7 @@ fn is_better(a: Mark, b: Mark) -> Bool {
 
 fn Search.least_cost_left(self, cell: Cell) -> i128 {
   proved require @board.has(cell)
-  claim result == @estimate(cell)
+  claim result == @spec_least_cost_left(cell)
 
   @board.least_cost_between(cell, @goal else return 0)
 }

@@ -2,16 +2,18 @@ part of board
 
 pub proof fn a_step_costs_what_it_gains(board: Board, from: Cell, to: Cell, goal: Cell) {
   require grid.are_adjacent(board.layout, from, to), board.cost(to) is not none
-  claim board.estimate(from, goal) <= board.price(to) + board.estimate(to, goal)
+  claim board.spec_least_cost_between(from, goal)
+    <= board.spec_cost(to) + board.spec_least_cost_between(to, goal)
 
   grid.a_step_gains_at_most_one(board.layout, from, to, goal)
 }
 
-pub proof fn total_splits(board: Board, cells: [Cell], at: Int) {
+pub proof fn cost_along_splits(board: Board, cells: [Cell], at: Int) {
   require 0 <= at < cells.size
-  claim board.total(cells) == board.total(cells[..at + 1]) + board.total(cells[at..])
+  claim board.spec_cost_along(cells)
+    == board.spec_cost_along(cells[..at + 1]) + board.spec_cost_along(cells[at..])
 
-  if at < cells.size - 1 { total_splits(board, cells[..cells.size - 1], at) }
+  if at < cells.size - 1 { cost_along_splits(board, cells[..cells.size - 1], at) }
 }
 
 // The board's edges never make a straight way go round.

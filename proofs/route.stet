@@ -11,14 +11,15 @@ proof fn splice(board: Board, cells: [Cell], at: Int, way: [Cell]) {
   require 0 <= at < cells.size, board.is_chain(cells), board.is_chain(way), way[0] == cells[at]
   require at == 0 or way.size == 1 or not board.is_halting(cells[at])
   claim board.is_chain(cells[..at] + way)
-  claim board.total(cells[..at] + way) == board.total(cells[..at + 1]) + board.total(way)
+  claim board.spec_cost_along(cells[..at] + way)
+    == board.spec_cost_along(cells[..at + 1]) + board.spec_cost_along(way)
 }
 
 proof fn loop_can_go(board: Board, cells: [Cell], leaves: Int, rejoins: Int) {
   require 0 <= leaves <= rejoins < cells.size, cells[leaves] == cells[rejoins]
   require board.is_chain(cells)
   claim board.is_chain(cells[..leaves] + cells[rejoins..])
-  claim board.total(cells[..leaves] + cells[rejoins..]) <= board.total(cells)
+  claim board.spec_cost_along(cells[..leaves] + cells[rejoins..]) <= board.spec_cost_along(cells)
 }
 
 proof fn joined_leg_has_no_repeats(cells: [Cell], pins: [Size], leaves: Int, rejoins: Int) {
@@ -44,7 +45,7 @@ proof fn can_branch_earlier(route: Route, early: Int, late: Int, way: [Cell]) {
   claim route.can_reach(early, way[way.size - 1])
 
   splice(route.board, route.cells[early..late + 1], late - early, way)
-  total_splits(route.board, route.cells[..late + 1], early)
+  cost_along_splits(route.board, route.cells[..late + 1], early)
 }
 
 proof fn later_beginnings_reach_less(route: Route, early: Int, goal: Cell) {
@@ -70,6 +71,6 @@ proof fn branch_leaves_at_once(route: Route, at: Int, way: [Cell]) {
   }
 
   if way.size > 1 and at + 1 < route.cells.size and way[1] == route.cells[at + 1] {
-    total_splits(route.board, way, 1)
+    cost_along_splits(route.board, way, 1)
   }
 }

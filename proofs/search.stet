@@ -17,11 +17,11 @@ spec fn Search.are_sound(self, marks: Map<Cell, Mark>) -> Bool {
 
 spec fn Search.is_sound_step(self, marks: Map<Cell, Mark>, cell: Cell, mark: Mark) -> Bool {
   marks.get(mark.previous) is some(before)
-    and (before.cost + @board.step_price(mark.previous, cell), before.steps + 1)
+    and (before.cost + @board.spec_step_cost(mark.previous, cell), before.steps + 1)
       <= (mark.cost, mark.steps)
     and grid.are_adjacent(@board.layout, mark.previous, cell)
     and @board.is_open(mark.previous, cell)
-    and not @halts_at(mark.previous)
+    and not @cannot_leave(mark.previous)
     and not @taken.has(cell)
 }
 
@@ -48,15 +48,15 @@ proof fn marks_lead_to_a_way(search: Search, marks: Map<Cell, Mark>, way: [Cell]
 
   spec last = marks[way[way.size - 1]]
   claim search.board.is_chain(way) and has_no_repeats(way)
-  claim (search.board.total(way), way.size - 1) <= (last.cost, last.steps)
+  claim (search.board.spec_cost_along(way), way.size - 1) <= (last.cost, last.steps)
   claim every i in 1..way.size { not search.taken.has(way[i]) }
   claim every i in 0..way.size - 1 { is_better(marks[way[i]], last) }
 
   if way.size > 1 { marks_lead_to_a_way(search, marks, way[..way.size - 1]) }
 }
 
-spec fn Search.estimate(self, cell: Cell) -> Int {
-  if @goal is some(goal) { @board.estimate(cell, goal) } else { 0 }
+spec fn Search.spec_least_cost_left(self, cell: Cell) -> Int {
+  if @goal is some(goal) { @board.spec_least_cost_between(cell, goal) } else { 0 }
 }
 
 spec fn Search.steps_left(self, cell: Cell) -> Int {
@@ -71,15 +71,15 @@ spec fn Search.is_covered(
   here: Mark,
   cell: Cell,
 ) -> Bool {
-  cost = here.cost + @board.step_price(from, cell)
+  cost = here.cost + @board.spec_step_cost(from, cell)
   not @board.is_open(from, cell)
     or @taken.has(cell)
-    or cost + @estimate(cell) > @allowance
+    or cost + @spec_least_cost_left(cell) > @allowance
     or (marks.get(cell) is some(mark) and is_as_good(mark, cost, here.steps + 1))
 }
 
 spec fn Search.is_expanded(self, marks: Map<Cell, Mark>, cell: Cell, mark: Mark) -> Bool {
-  @halts_at(cell) or every next: Cell {
+  @cannot_leave(cell) or every next: Cell {
     if grid.are_adjacent(@board.layout, cell, next) { @is_covered(marks, cell, mark, next) }
   }
 }
@@ -87,7 +87,7 @@ spec fn Search.is_expanded(self, marks: Map<Cell, Mark>, cell: Cell, mark: Mark)
 spec fn Search.is_lead_for(self, lead: Lead, cell: Cell, mark: Mark) -> Bool {
   lead.cell == cell
     and lead.cost == mark.cost
-    and lead.best_cost == mark.cost + @estimate(cell)
+    and lead.best_cost == mark.cost + @spec_least_cost_left(cell)
     and lead.best_steps == mark.steps + @steps_left(cell)
 }
 
@@ -116,7 +116,7 @@ spec fn is_in_order(leads: [Lead]) -> Bool { is_heap(leads, comes_first) }
 spec fn Search.is_beaten(self, marks: Map<Cell, Mark>, cell: Cell, cost: Int, steps: Int) -> Bool {
   @goal is some(goal)
     and marks.get(goal) is some(best)
-    and is_as_good(best, cost + @estimate(cell), steps + @steps_left(cell))
+    and is_as_good(best, cost + @spec_least_cost_left(cell), steps + @steps_left(cell))
 }
 
 spec fn Search.are_complete(self, marks: Map<Cell, Mark>) -> Bool {
@@ -133,8 +133,8 @@ proof fn no_way_is_missed(search: Search, marks: Map<Cell, Mark>, way: [Cell]) {
   require every i in 1..way.size { not search.taken.has(way[i]) }
 
   spec end = way[way.size - 1]
-  spec cost = search.board.total(way)
-  claim if cost + search.estimate(end) <= search.allowance {
+  spec cost = search.board.spec_cost_along(way)
+  claim if cost + search.spec_least_cost_left(end) <= search.allowance {
     (marks.get(end) is some(mark) and is_as_good(mark, cost, way.size - 1))
       or search.is_beaten(marks, end, cost, way.size - 1)
   }

@@ -43,24 +43,28 @@ spec fn Board.is_straight_step(self, start: Cell, goal: Cell, from: Cell, to: Ce
   }
 }
 
-pub spec fn Board.price(self, cell: Cell) -> Int { @cost(cell) else 0 }
+// A term named `spec_f` specifies the function `f`, in plain numbers that can't overflow. These
+// count an impassable cell or a closed crossing as 0, so a claim needs `is_open` or `is_chain` too.
+
+pub spec fn Board.spec_cost(self, cell: Cell) -> Int { @cost(cell) else 0 }
 
 // A step costs the cell that it enters, plus its toll.
-pub spec fn Board.step_price(self, from: Cell, to: Cell) -> Int {
-  @price(to) + (@neighbor_toll(from, to) else 0)
+pub spec fn Board.spec_step_cost(self, from: Cell, to: Cell) -> Int {
+  @spec_cost(to) + (@neighbor_toll(from, to) else 0)
 }
 
 // What all of the steps between these cells cost.
-pub spec fn Board.total(self, cells: [Cell]) -> Int {
+pub spec fn Board.spec_cost_along(self, cells: [Cell]) -> Int {
   claim result >= 0
 
   if cells.size <= 1 { return 0 }
-  @total(cells[..cells.size - 1]) + @step_price(cells[cells.size - 2], cells[cells.size - 1])
+  @spec_cost_along(cells[..cells.size - 1])
+    + @spec_step_cost(cells[cells.size - 2], cells[cells.size - 1])
 }
 
-pub spec fn Board.estimate(self, a: Cell, b: Cell) -> Int {
+pub spec fn Board.spec_least_cost_between(self, a: Cell, b: Cell) -> Int {
   claim result >= 0 and (a != b or result == 0)
 
   steps = grid.steps_between(@layout, a, b)
-  if steps == 0 { 0 } else { @least_cost * (steps - 1) + @price(b) }
+  if steps == 0 { 0 } else { @least_cost * (steps - 1) + @spec_cost(b) }
 }

@@ -84,7 +84,9 @@ pub spec fn Route.is_cut_to(self, before: Route, budget: Int) -> Bool {
     and @pins == before.pins.filter(pin => pin < @cells.size)
     and @pointer == before.pointer
     and @cells.is_prefix_of(before.cells)
-    and every at in @cells.size..before.cells.size { @board.total(before.cells[..at + 1]) > budget }
+    and every at in @cells.size..before.cells.size {
+      @board.spec_cost_along(before.cells[..at + 1]) > budget
+    }
 }
 
 // Whether the route's cell at `at` is a halting one that it entered, and didn't just start on.
@@ -100,7 +102,7 @@ pub spec fn Route.can_follow(self, at: Int, way: [Cell]) -> Bool {
     and search.is_way(
       @board,
       @cells[@anchor()..at + 1],
-      @budget - @board.total(@cells[..at + 1]),
+      @budget - @board.spec_cost_along(@cells[..at + 1]),
       way,
     )
 }
@@ -124,7 +126,8 @@ pub spec fn Route.none_reach(self, from: Int, goal: Cell) -> Bool {
 pub spec fn Route.is_best_way(self, at: Int, way: [Cell]) -> Bool {
   @can_follow(at, way) and every other: search.Way {
     if @can_follow(at, other.cells) and other.cells.last() == way.last() {
-      (@board.total(way), way.size) <= (@board.total(other.cells), other.cells.size)
+      (@board.spec_cost_along(way), way.size)
+        <= (@board.spec_cost_along(other.cells), other.cells.size)
     }
   }
 }
@@ -136,7 +139,7 @@ pub spec fn Route.prefers_straight(self, at: Int, way: [Cell]) -> Bool {
     if @board.is_straight(other.cells)
         and @can_follow(at, other.cells)
         and other.cells.last() == way.last() {
-      other.cells == way or @board.total(other.cells) > @board.total(way)
+      other.cells == way or @board.spec_cost_along(other.cells) > @board.spec_cost_along(way)
     }
   }
 }
@@ -145,20 +148,22 @@ pub spec fn Route.prefers_straight(self, at: Int, way: [Cell]) -> Bool {
 pub spec fn Route.is_least_cost(self, at: Int, goal: Cell, cost: Int) -> Bool {
   require 0 <= at < @cells.size
 
-  onward = cost - @board.total(@cells[..at + 1])
+  onward = cost - @board.spec_cost_along(@cells[..at + 1])
   (any way: search.Way {
-    @can_follow(at, way.cells) and way.cells.last() == goal and @board.total(way.cells) == onward
+    @can_follow(at, way.cells)
+      and way.cells.last() == goal
+      and @board.spec_cost_along(way.cells) == onward
   })
     and every way: search.Way {
       if @can_follow(at, way.cells) and way.cells.last() == goal {
-        onward <= @board.total(way.cells)
+        onward <= @board.spec_cost_along(way.cells)
       }
     }
 }
 
 // Whether this is what the route costs with a step into a cell, or failing that, the cheapest way.
 pub spec fn Route.is_next_cost(self, cell: Cell, cost: Int) -> Bool {
-  if @can_step_to(cell) { return cost == @board.total(@cells + [cell]) }
+  if @can_step_to(cell) { return cost == @board.spec_cost_along(@cells + [cell]) }
   @is_least_cost(@cells.size - 1, cell, cost)
 }
 

@@ -8,7 +8,7 @@ pub spec data Way { cells: List<Cell> }
 pub spec fn is_way(board: Board, leg: [Cell], allowance: Int, way: [Cell]) -> Bool {
   board.is_chain(way)
     and way[0] == leg.last()
-    and board.total(way) <= allowance
+    and board.spec_cost_along(way) <= allowance
     and every i in 1..way.size { not leg.has(way[i]) }
 }
 
@@ -16,7 +16,8 @@ pub spec fn is_way(board: Board, leg: [Cell], allowance: Int, way: [Cell]) -> Bo
 pub spec fn is_best_way(board: Board, leg: [Cell], allowance: Int, way: [Cell]) -> Bool {
   every other: Way {
     if is_way(board, leg, allowance, other.cells) and other.cells.last() == way.last() {
-      (board.total(way), way.size) <= (board.total(other.cells), other.cells.size)
+      (board.spec_cost_along(way), way.size)
+        <= (board.spec_cost_along(other.cells), other.cells.size)
     }
   }
 }
@@ -24,7 +25,8 @@ pub spec fn is_best_way(board: Board, leg: [Cell], allowance: Int, way: [Cell]) 
 // Whether this is the straight way to its end, unless that one is barred or dearer.
 pub spec fn prefers_straight(board: Board, leg: [Cell], way: [Cell]) -> Bool {
   every other: Way {
-    if is_way(board, leg, board.total(way), other.cells) and other.cells.last() == way.last() {
+    if is_way(board, leg, board.spec_cost_along(way), other.cells)
+        and other.cells.last() == way.last() {
       not board.is_straight(other.cells) or other.cells == way
     }
   }
