@@ -230,46 +230,3 @@ internal fn Board.least_cost_between(self, a: Cell, b: Cell) -> i128 {
   // No way leads to an impassable cell, so any amount is right for one.
   i128(@least_cost) * (steps - 1) + (@cost(b) else 0)
 }
-
-// Returns the way that a jump takes if every cell costs 1 and nothing is in the way.
-internal fn Board.straight_way(self, start: Cell, goal: Cell) -> List<Cell> {
-  proved require @has(start) and @has(goal)
-  claim @is_straight(result) and result[0] == start and result[result.size - 1] == goal
-  claim result.size == grid.steps_between(@layout, start, goal) + 1
-  claim every at, cell in result {
-    grid.steps_between(@layout, cell, goal) == result.size - 1 - at
-  }
-
-  spec steps = grid.steps_between(@layout, start, goal)
-  var way: List<Cell> = [start], cell = start
-  while cell != goal {
-    decreases grid.steps_between(@layout, cell, goal)
-    invariant @has(cell) and way.size > 0 and way[0] == start and way[way.size - 1] == cell
-    invariant every at, earlier in way { grid.steps_between(@layout, earlier, goal) == steps - at }
-    invariant every at in 1..way.size { @is_straight_step(start, goal, way[at - 1], way[at]) }
-
-    cell = @straight_step(start, goal, cell)
-    way.push(cell)
-  }
-
-  way
-}
-
-fn Board.straight_step(self, start: Cell, goal: Cell, from: Cell) -> Cell {
-  proved require @has(start) and @has(goal) and @has(from) and from != goal
-  claim @is_straight_step(start, goal, from, result)
-  claim grid.steps_between(@layout, result, goal) == grid.steps_between(@layout, from, goal) - 1
-
-  proof a_neighbor_is_nearer(self, from, goal)
-  next = @neighbors(from).min_by(cell => @step_rank(start, goal, cell)) else never
-  proof grid.a_step_gains_at_most_one(@layout, from, next, goal)
-  next
-}
-
-// A straight way steps to the neighbor for which this is least. That's the nearest to the goal, and
-// then to the line, since that's where a quick pointer went. The cell settles any last tie.
-fn Board.step_rank(self, start: Cell, goal: Cell, cell: Cell) -> (Int, i128, Int, Int) {
-  proved require @has(start) and @has(goal) and @has(cell)
-
-  (grid.distance(@layout, cell, goal), grid.drift(@layout, start, goal, cell), cell.y, cell.x)
-}

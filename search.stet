@@ -4,11 +4,10 @@
 //
 // This is the A* algorithm. It keeps its marks in a Map, so its work depends on the cells that it
 // looks at, and not on the size of the board.
-part terms/search, proofs/search
+part straight, terms/search, terms/straight, proofs/search, proofs/straight
 
 import ./board {
-  Board, Cost, a_step_costs_what_it_gains, no_chain_is_shorter_than_the_distance,
-  the_straight_way_is_unique, cost_along_splits,
+  Board, Cost, a_step_costs_what_it_gains, no_chain_is_shorter_than_the_distance, cost_along_splits,
 }
 import ./grid { Cell }
 
@@ -26,8 +25,10 @@ data Lead {
   drift: i128,
 }
 
-// Among equally good ways, the search presses on with the one that's nearest to the goal and to
-// the straight line, since that's where a quick pointer went. The cell settles any last tie.
+// The order in which leads are followed. It decides between equally good ways only where the
+// straight way is barred or dearer, since `cheapest_way` otherwise returns that. Among equal leads,
+// the search presses on with the one that's nearest to the goal, and then to the line between the
+// ends, so that a way round an obstacle doesn't stray far. The cell settles any last tie.
 fn comes_first(a: Lead, b: Lead) -> Bool {
   (a.best_cost, a.best_steps, a.steps_left, a.drift, a.cell.y, a.cell.x)
     < (b.best_cost, b.best_steps, b.steps_left, b.drift, b.cell.y, b.cell.x)
@@ -63,67 +64,26 @@ pub fn cheapest_way(board: Board, leg: [Cell], allowance: Cost, goal: Cell) -> L
 
   search = Search(board, leg, allowance, goal)
   marks = search.explore()
-  if not marks.has(goal) {
-    prove every way: Way {
-      if is_way(board, leg, allowance, way.cells) { way.cells.last() != goal }
-    } by {
-      no_way_is_missed(search, marks, way.cells)
-    }
-
-    return none
-  }
-
-  way = search.way_to(marks, goal)
-  proof marks_lead_to_a_way(search, marks, way)
   prove every other: Way {
     if is_way(board, leg, allowance, other.cells) and other.cells.last() == goal {
-      is_as_good(marks[goal], board.spec_cost_along(other.cells), other.cells.size - 1)
+      marks.get(goal) is some(mark)
+        and is_as_good(mark, board.spec_cost_along(other.cells), other.cells.size - 1)
+        and grid.steps_between(board.layout, search.start, goal) < other.cells.size
     }
   } by {
     no_way_is_missed(search, marks, other.cells)
+    no_chain_is_shorter_than_the_distance(board, other.cells, 0)
   }
 
-  // The order of the leads can't see to this, since it puts off a toll that every way has to pay.
-  straight = board.straight_way(search.start, goal)
-  proof no_chain_is_shorter_than_the_distance(board, way, 0)
-  prove every other: Way {
-    if board.is_straight(other.cells)
-        and other.cells[0] == search.start
-        and other.cells.last() == goal {
-      other.cells == straight
-    }
-  } by {
-    the_straight_way_is_unique(board, other.cells, straight)
-  }
+  best = try marks.get(goal)
 
-  if search.can_take(straight, marks[goal].cost) { straight } else { way }
-}
+  // The marks give the least cost, but may lead along another way than the straight one that's as
+  // cheap. That's because a search puts off a toll that every way has to pay, as on a slope.
+  if search.straight_way_within(goal, best.cost) is some(straight) { return straight }
 
-// Whether each step between these adjacent cells is allowed, and they cost no more than a limit.
-fn Search.can_take(self, way: [Cell], limit: Cost) -> Bool {
-  proved require way.size > 0 and way[0] == @start and @taken.has(@start)
-  proved require @board.cost(@start) is not none
-  proved require every at in 1..way.size { grid.are_adjacent(@board.layout, way[at - 1], way[at]) }
-  claim result
-    == (@board.is_chain(way)
-      and @board.spec_cost_along(way) <= limit
-      and every at in 1..way.size { not @taken.has(way[at]) })
-
-  var left = limit
-  for at in 1..way.size {
-    invariant @board.is_chain(way[..at])
-      and left == limit - @board.spec_cost_along(way[..at])
-      and left >= 0
-    invariant every done in 1..at { not @taken.has(way[done]) }
-
-    proof cost_along_splits(@board, way, at)
-    if @cannot_leave(way[at - 1]) or @taken.has(way[at]) { return false }
-    price = @board.step_cost(way[at - 1], way[at]) else return false
-    if price > left { return false }
-    left -= price
-  }
-
-  true
+  way = search.way_to(marks, goal)
+  proof marks_lead_to_a_way(search, marks, way)
+  way
 }
 
 // Returns each cell that a way can end on within the allowance, with the least that the way costs

@@ -28,21 +28,6 @@ pub spec fn Board.is_chain(self, cells: [Cell]) -> Bool {
     and every i in 1..cells.size - 1 { not @is_halting(cells[i]) }
 }
 
-// Whether this is the straight way between its ends. It ignores all costs and obstacles.
-pub spec fn Board.is_straight(self, way: [Cell]) -> Bool {
-  way.size > 0 and every at in 1..way.size {
-    @is_straight_step(way[0], way[way.size - 1], way[at - 1], way[at])
-  }
-}
-
-spec fn Board.is_straight_step(self, start: Cell, goal: Cell, from: Cell, to: Cell) -> Bool {
-  @has(start) and @has(goal) and from != goal and @are_neighbors(from, to) and every other: Cell {
-    if @are_neighbors(from, other) {
-      @step_rank(start, goal, to) <= @step_rank(start, goal, other)
-    }
-  }
-}
-
 // A term named `spec_f` specifies the function `f`, in plain numbers that can't overflow. These
 // count an impassable cell or a closed crossing as 0, so a claim needs `is_open` or `is_chain` too.
 

@@ -136,7 +136,7 @@ pub spec fn Route.is_best_way(self, at: Int, way: [Cell]) -> Bool {
 pub spec fn Route.prefers_straight(self, at: Int, way: [Cell]) -> Bool {
   opaque
   every other: search.Way {
-    if @board.is_straight(other.cells)
+    if search.is_straight(@board, other.cells)
         and @can_follow(at, other.cells)
         and other.cells.last() == way.last() {
       other.cells == way or @board.spec_cost_along(other.cells) > @board.spec_cost_along(way)

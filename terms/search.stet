@@ -22,16 +22,6 @@ pub spec fn is_best_way(board: Board, leg: [Cell], allowance: Int, way: [Cell]) 
   }
 }
 
-// Whether this is the straight way to its end, unless that one is barred or dearer.
-pub spec fn prefers_straight(board: Board, leg: [Cell], way: [Cell]) -> Bool {
-  every other: Way {
-    if is_way(board, leg, board.spec_cost_along(way), other.cells)
-        and other.cells.last() == way.last() {
-      not board.is_straight(other.cells) or other.cells == way
-    }
-  }
-}
-
 pub spec fn has_no_repeats(cells: [Cell]) -> Bool {
   every j in 0..cells.size {
     every i in 0..j { cells[i] != cells[j] }
