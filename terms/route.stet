@@ -132,16 +132,10 @@ pub spec fn Route.is_best_way(self, at: Int, way: [Cell]) -> Bool {
   }
 }
 
-// Whether this is the straight way to its end, if that may follow from `at` and is as cheap.
+// What `search.prefers_straight` says, of a way that follows the route's cells up to `at`.
 pub spec fn Route.prefers_straight(self, at: Int, way: [Cell]) -> Bool {
   opaque
-  every other: search.Way {
-    if search.is_straight(@board, other.cells)
-        and @can_follow(at, other.cells)
-        and other.cells.last() == way.last() {
-      other.cells == way or @board.spec_cost_along(other.cells) > @board.spec_cost_along(way)
-    }
-  }
+  @anchor() <= at < @cells.size and search.prefers_straight(@board, @cells[@anchor()..at + 1], way)
 }
 
 // Whether this is the least that the route can cost, if it's continued from `at` to a goal.
