@@ -89,12 +89,12 @@ fn Route.way_from(self, at: Size, whole_cost: Cost, goal: Cell) -> List<Cell>? {
   claim if result is some(way) { @prefers_straight(at, way) }
   claim if result is none { @none_reach(at, goal) }
 
-  // An importer's proof needs this step, to see that a beginning is within the budget too.
+  // An importer's proof needs this step, to see that what's dropped costs no more than the whole.
   proof cost_along_splits(@board, @cells, at)
 
   // Only what's dropped is added up, since the part that's pinned may be far longer than a search.
-  allowance = @budget - whole_cost + @board.cost_along(@cells[at..])
-  way = search.cheapest_way(@board, @cells[@anchor()..at + 1], allowance, goal)
+  spent = whole_cost - @board.cost_along(@cells[at..])
+  way = search.cheapest_way(@board, @cells[@anchor()..at + 1], @allowance_after(at, spent), goal)
   proof later_beginnings_reach_less(self, at, goal)
   way
 }

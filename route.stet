@@ -105,6 +105,26 @@ fn Route.anchor(self) -> Size {
   @pins.last() else 0
 }
 
+// Returns what the route costs up to its last pin.
+fn Route.pinned_cost(self) -> Cost {
+  claim result == @board.spec_cost_along(@cells[..@anchor() + 1])
+
+  // An importer's proof needs this step, to see that a beginning is within the budget too.
+  proof cost_along_splits(@board, @cells, @anchor())
+  @board.cost_along(@cells[..@anchor() + 1])
+}
+
+// Returns the most that a way may cost if it follows the route's cells up to `at`, which cost
+// `spent`. The caller adds those up, since only it knows the quickest way to.
+fn Route.allowance_after(self, at: Size, spent: Cost) -> Cost {
+  proved require at < @cells.size and spent == @board.spec_cost_along(@cells[..at + 1])
+  claim result == @budget - spent
+
+  // An importer's proof needs this step, to see that a beginning is within the budget too.
+  proof cost_along_splits(@board, @cells, at)
+  @budget - spent
+}
+
 // Moves the pointer to a cell, however far away, and makes the route end there if it can.
 pub fn Route.point_at(edit self, cell: Cell) -> ignorable Outcome {
   claim @has_followed(old self, cell) and @is_reported_as(old self, cell, result)
@@ -121,13 +141,13 @@ pub fn Route.point_at(edit self, cell: Cell) -> ignorable Outcome {
   }
 
   // A traced step is kept, even where going round is cheaper.
-  spent = @cost()
-  if @board.neighbors(@end()).has(cell) and @cost_after_step(spent, cell) is not none {
+  whole_cost = @cost()
+  if @board.neighbors(@end()).has(cell) and @cost_after_step(whole_cost, cell) is not none {
     @continue_from(last, [@end(), cell])
     return :extended
   }
 
-  Branch { at, way } = @last_branch_to(spent, cell) else return :out_of_reach
+  Branch { at, way } = @last_branch_to(whole_cost, cell) else return :out_of_reach
   proof branch_leaves_at_once(self, at, way)
   @continue_from(at, way)
   if at == last { :extended } else { :rerouted }
@@ -243,7 +263,7 @@ pub fn Route.set_budget(edit self, budget: Cost) -> Bool {
     }
   }
 
-  if budget < @budget and @board.cost_along(@cells[..@anchor() + 1]) > budget { return false }
+  if budget < @budget and @pinned_cost() > budget { return false }
   @insist_on_budget(budget)
   true
 }
@@ -313,11 +333,11 @@ pub fn Route.reachable(self) -> Map<Cell, Cost> {
   claim not @is_halted() or result.is_empty()
 
   if @is_halted() { return Map() }
-  var costs = @costs_from(@cells.size - 1)
+  spent = @cost()
+  var costs = @costs_from(@cells.size - 1, spent)
   _ = costs.swap_remove(@end())
 
   // Pointing at a neighbor takes the step there if it can, which may not be the cheapest way.
-  spent = @cost()
   neighbors = @board.neighbors(@end())
   spec least = costs
   for at, cell in neighbors {
@@ -343,17 +363,16 @@ pub fn Route.range(self) -> Map<Cell, Cost> {
   claim every cell: Cell { result.has(cell) == @can_reach(@anchor(), cell) }
   claim every cell, cost in result { @is_least_cost(@anchor(), cell, cost) }
 
-  @costs_from(@anchor())
+  @costs_from(@anchor(), @pinned_cost())
 }
 
-fn Route.costs_from(self, at: Size) -> Map<Cell, Cost> {
+// Returns the least that the route could cost to each cell, if it went on from its cells up to
+// `at`, which cost `spent`.
+fn Route.costs_from(self, at: Size, spent: Cost) -> Map<Cell, Cost> {
   require @anchor() <= at < @cells.size
-  proved require not @halts_at(at)
+  proved require spent == @board.spec_cost_along(@cells[..at + 1]) and not @halts_at(at)
   claim every cell: Cell { result.has(cell) == @can_reach(at, cell) }
   claim every cell, cost in result { @is_least_cost(at, cell, cost) }
 
-  // An importer's proof needs this step, to see that a beginning is within the budget too.
-  proof cost_along_splits(@board, @cells, at)
-  spent = @board.cost_along(@cells[..at + 1])
-  search.costs_within(@board, @cells[@anchor()..at + 1], @budget - spent, spent)
+  search.costs_within(@board, @cells[@anchor()..at + 1], @allowance_after(at, spent), spent)
 }
