@@ -1,14 +1,7 @@
 #!/bin/sh
 # Adds the package to a new program, and proves there what README.md says that an importer can.
 # That takes a few steps which the package's own proofs don't need, so only this shows one missing.
-set -eu
-
-package=$PWD
-program=$(mktemp -d)
-trap 'rm -rf "$program"' EXIT
-cd "$program"
-stet new . tool empty
-stet add "$package" games/drawroute
+. test/new_program.inc
 
 cat > src/main.stet <<'END'
 import games/drawroute { Board, Cell, Cost, Direction, Layout, Point, Route }

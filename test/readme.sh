@@ -1,13 +1,6 @@
 #!/bin/sh
 # Runs what README.md tells a game to do, from the README's own text, and checks what it promises.
-set -eu
-
-package=$PWD
-program=$(mktemp -d)
-trap 'rm -rf "$program"' EXIT
-cd "$program"
-stet new . tool empty
-stet add "$package" games/drawroute
+. test/new_program.inc
 
 # Prints the first block of code after a line that begins with these words.
 code_after() {
