@@ -1,9 +1,14 @@
 # drawroute
-A Stet package that follows a pointer across square or hexagonal cells, and builds a route within a
-movement budget, as in a tactics game or a robot planner. It keeps the person's own detours for as
-long as they're affordable. You pass it events, and draw what it returns.
+This Stet package lets a person draw a unit's route with the mouse or the arrow keys, as in a
+tactics game or a robot planner. It follows the pointer across square or hexagonal cells, stays
+within a movement budget, and keeps the person's own detours for as long as they're affordable.
 
-Add it to your program with `stet add PATH/TO/drawroute games/drawroute`.
+## Drawing a route
+Add the package to your program with `stet add PATH/TO/drawroute games/drawroute`. Then make a
+`Board` that says what each cell costs, and start a `Route` on it. Pass each move of the pointer to
+the route, and draw what it returns. The package reads no input and draws nothing itself.
+
+Here is a whole program. Save it as src/main.stet, and run it with `stet run`.
 
 ```stet
 import games/drawroute { Board, Cell, Route }
@@ -24,8 +29,24 @@ fn main() {
 }
 ```
 
-Start from one of the demos. `stet run demo/terminal.stet` draws a route on squares after each
-of a few events, and `stet run demo/picture.stet > route.svg` follows a mouse across hexagons.
+It prints the route's cells, its cost and the pieces of its arrow. The route has kept the beginning
+of the detour, through (0, 1) and (1, 1), and has dropped the rest to stay within its budget of 6.
+
+```text
+[(0, 0), (0, 1), (1, 1), (1, 0), (2, 0), (3, 0), (4, 0)]
+cost 6, and 0 cells still reachable
+(0, 0) tail
+(0, 1) bend
+(1, 1) bend
+(1, 0) bend
+(2, 0) straight
+(3, 0) straight
+(4, 0) head
+```
+
+The demos show how to draw a route. `stet run demo/picture.stet > route.svg` follows a mouse across
+hexagons. `stet run demo/terminal.stet` prints a route on squares after each of a few events, with
+`#` for a wall, `~` for marsh and `+` for a cell that's still reachable. Here are two of them.
 
 ```
 The mouse jumps ahead, and the gap is bridged (cost 11 of 13)
@@ -66,8 +87,13 @@ the old board's crossings, or all of its marks, and keeps the rest.
 
 `board.neighbors(cell)` lists the cells beside one, to draw its crossings or to mark its zone.
 
+This example has a wall, a ledge, a river and an enemy. The enemy blocks the cell that it stands on,
+and the cells beside it are its zone of control.
+
 ```stet
-// When the enemy moves, do all of this again, since the cell that it blocks is part of the ground.
+enemy = Cell { x: 5, y: 0 }
+
+// When the enemy moves, do all the rest again, since the cell that it blocks is in the ground.
 ground = Board.new(:square, 7, 3, cell => if cell == enemy { none } else { 1 })
 terrain = ground.with_crossings((from, to) => match (from.x, to.x) {
   (0, 1) | (1, 0) if from.y == 0 => none  // A wall is closed both ways,
@@ -91,8 +117,8 @@ A route keeps the board that it was given, so after an enemy moves, make a new r
   no cells are still reachable, and `pin()` returns false. Pointing beyond it reroutes. A route may
   leave a halting cell that it starts on, but halts if it comes back there after a pin.
 
-`stet run demo/obstacles.stet` has a wall `#`, a river `~` with a bridge, and an enemy whose zone is
-in brackets. Each number is what the route would cost if that cell were pointed at next.
+`stet run demo/obstacles.stet` has a wall `#`, a river `~` with a bridge, and an enemy `E` whose zone
+is in brackets. Each number is what the route would cost if that cell were pointed at next.
 
 ```
 The pointer passes over the wall, and the route goes round (cost 4 of 12)
@@ -110,24 +136,28 @@ The route halts beside the enemy (cost 9 of 12, halted)
 the moving unit's own cell as blocked. The start is free. A route is a plain value, so a copy of it
 serves as a preview or an undo step. If the board changes, make a new one.
 
+A *pin* is a waypoint that the person has fixed, and a *beginning* is the route up to one of its
+cells. When the route can't go on to the pointer from its end, it's *rerouted*: it drops some of its
+last cells, and goes on from an earlier one.
+
 | Event | What it does |
 |-|-|
-| `point_at(cell)` | Moves the pointer. On the unpinned part of the route, it cuts the route there. Beside the route's end, it takes that step if it can. Otherwise it keeps the longest beginning that can reach the cell, and adds the cheapest way from there. |
-| `press(direction)` | Moves the pointer by one cell, in any of eight directions. The four arrow keys work on hexagons too. |
-| `pin()` | Makes the route's end a waypoint, unless it's halted. Nothing up to there changes, and the route may now go back over that part. |
-| `unpin()` | Removes the last pin, and any loop through it. The route then follows the pointer again. |
-| `reset()` | Goes back to the start, with no pins. |
-| `set_budget(budget)` | Cuts the route back to what the new budget can pay for, and follows the pointer again. It returns false if the pinned part costs more. See below. |
-| `insist_on_budget(budget)` | The same, but it's never refused. The cut removes any pins that the budget can't pay to reach. |
+| `point_at(cell)` | It moves the pointer. On the unpinned part of the route, it cuts the route there. Beside the route's end, it takes that step if it can. Otherwise it keeps the longest beginning that can reach the cell, and adds the cheapest way from there. |
+| `press(direction)` | It moves the pointer by one cell, in any of eight directions. On squares, a slanting key crosses a corner, and the gap is bridged. On hexagons, a key that faces a corner goes to the neighbor in the same row or column, so the four arrow keys are enough. |
+| `pin()` | It pins the route's end. Nothing up to there changes, and the route may now go back over that part. At the start, at the last pin or on a halted route, it does nothing and returns false. |
+| `unpin()` | It removes the last pin, and any loop through it. The route then follows the pointer again. |
+| `reset()` | It goes back to the start, with no pins. |
+| `set_budget(budget)` | It cuts the route back to what the new budget can pay for, and follows the pointer again. It returns false if the pinned part costs more, as the next section explains. |
+| `insist_on_budget(budget)` | It does the same, but is never refused. The cut removes any pins that the budget can't pay to reach. |
 
 Where a jump or a reroute adds a way, it's the *straight way* if that's allowed and no other is
 cheaper, even over a river or down a slope. That's the way that a jump would take if every cell cost
-1 and nothing were in the way. Otherwise it's any of the cheapest, and of those the shortest.
+1 and nothing were in the way. Otherwise it's a cheapest way, with the fewest steps of those.
 
-The first two events return an `Outcome`. After `:extended`, `:shortened`, `:rerouted` or `:unchanged`, the
-route ends at that cell. After `:out_of_reach`, `:impassable` or `:off_board`, it's as it was, so
-before you treat a click on `cell` as a move, check that `route.end() == cell`. Don't use `pointer`
-for that, since a click off the board leaves it where it was.
+`point_at` and `press` return an `Outcome`. After `:extended`, `:shortened`, `:rerouted` or
+`:unchanged`, the route ends at that cell. After `:out_of_reach`, `:impassable` or `:off_board`,
+it's as it was, so before you treat a click on `cell` as a move, check that `route.end() == cell`.
+Don't use `pointer` for that, since a click off the board leaves it where it was.
 
 | To draw | Read |
 |-|-|
@@ -162,38 +192,38 @@ same. Don't call `unpin()` to make a budget fit, since each call follows the poi
 budget, and may replace what was drawn.
 
 ## Speed
-A search's work depends on the cells that it looks at, and on the route's length. On a board of 64
-by 64, a jump with its pieces and reachable cells took about 0.1 ms. On a million cells, a step took
-about 10 µs, and a search of the whole board half a second.
+On a board of a game's size, you can call the package on every move of the mouse. On 64 by 64, a
+jump with its pieces and reachable cells takes about 0.2 ms. The times here are for a native build,
+and they vary about twofold between machines and between runs.
 
-A reroute that drops only the last cell or two searches at most three times, however long the route
-is, and so does pointing at a cell that's out of reach. Each search takes at most about as long as
-`range()`. Such a reroute usually took once or twice as long as `range()`, and up to 3.9 times where
-all three searches covered the whole board. One that drops more may search about log2 of the route's
-length times, which took 4 s for a route right across a million cells of rough ground.
+On a very large board, what matters is how many cells the budget reaches, since one search may look
+at all of them. If that's a million cells, `range()` takes about half a second.
 
-A step to a neighbor that's allowed and affordable looks no further, whatever it costs. But a jump,
-even of two cells into dear ground or over a river, may search all that the budget reaches. So may a
-step over a wall, and a cell that's out of reach, each time that it's pointed at, so on a large
-board call `point_at` only when the mouse enters another cell. A new budget may search as much as
-`point_at` does, but setting the same one again takes no work.
-
-A board stores only the crossings that aren't free, and the cells that are marked. With all six
-million crossings of a million hexagons set, `with_crossings` took 1 s and 400 MB, and searches took
-about three times as long.
+- **A step to a neighbor needs no search,** if it's allowed and affordable.
+- **Any other move may search the whole range,** even a jump of two cells, and so may a new budget.
+  A cell that's out of reach is searched for each time that it's pointed at, so call `point_at` only
+  when the mouse enters another cell.
+- **A short reroute, which drops only the last cell or two, searches at most three times,** however
+  long the route is. It can take about four times as long as `range()`. A reroute that drops more
+  may search many more times, which takes several seconds on a million cells.
+- **Tolls take time and memory.** With one on every crossing of a million hexagons, the board takes
+  400 MB, and searches take about three times as long. A free crossing takes no memory.
 
 ### Limits
-- **The slowest event that's been timed took 17 s.** It rerouted all of a route of 1,000 cells, on a
-  million hexagons with a toll on every crossing (slow/deep_reroute.stet). A longer route or a
-  larger board can take longer.
-- **A web page's build is several times slower.** The times here are native, and JavaScript mostly
-  took five to ten times as long. That event took 113 s there.
+- **The slowest event that's been timed took from 17 s to 33 s.** It rerouted all of a route of
+  1,000 cells, on a million hexagons with a toll on every crossing (slow/deep_reroute.stet). A
+  longer route or a larger board can take longer.
+- **A web page's build is several times slower.** JavaScript mostly took five to ten times as long,
+  and that event took 113 s there.
 - **A step slows as the route grows very long.** At half a million cells it took 1.5 ms, or up to
   50 ms with a toll on every crossing.
 - **A toll on every crossing of 1700 by 1700 hexagons runs a web page's build out of memory,** which
   ends the process. A native build copes.
 
 ## What's proved, and what's tested
+The route's rules are proved: `stet prove` checks them for every board and every event. Its speed,
+and where cells are drawn on the screen, are only tested. The lists below give the details.
+
 A route, or a beginning of one, *can reach* a cell if it can go on to it from its end, within the
 budget and through adjacent passable cells. It may not take a closed crossing, go on from a halting
 cell that it entered, or cross its own path since the last pin.
@@ -263,7 +293,8 @@ cell that it entered, or cross its own path since the last pin.
 **Only tested**
 - The straight way keeps to the line that's drawn between its ends. It's proved only that any two
   cells have just one, and that it has the fewest steps.
-- The examples above for moving an enemy and insisting on a budget. test/readme.sh runs their text.
+- The first example prints what's shown, and those for moving an enemy and insisting on a budget do
+  what's promised. test/readme.sh runs their text.
 - Each `Direction` points the way that its name says.
 - `cell_at` returns the cell under a point, and `center` says where a cell is drawn.
 - Setting the same budget skips following the pointer, and following it would have changed nothing.

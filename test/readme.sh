@@ -2,21 +2,37 @@
 # Runs what README.md tells a game to do, from the README's own text, and checks what it promises.
 . test/new_program.inc
 
-# Prints the first block of code after a line that begins with these words.
-code_after() {
-  sed -n "/^$1/,/^\`\`\`\$/p" "$package/README.md" | sed '1,/^```stet$/d; $d; s/^/  /'
+# Prints the first block in a language after a line that begins with these words.
+block_after() {
+  sed -n "/^$2/,\$p" "$package/README.md" | sed "1,/^\`\`\`$1\$/d" | sed '/^```$/,$d'
 }
+
+# Prints such a block of code, indented to go in a function.
+code_after() { block_after stet "$1" | sed 's/^/  /'; }
+
+# The first example is a whole program.
+block_after stet '## Drawing a route' > src/main.stet
+stet run > printed
+block_after text '## Drawing a route' | diff - printed
+
+# The others go in tests, which have their own imports.
+echo 'fn main() {}' > src/main.stet
 
 cat > src/main.tests <<END
 import games/drawroute { Board, Cell, Cost, Layout, Route }
 import random
 
-// Runs the whole example, moves the enemy, and runs the part that has to be done again.
+// Runs the whole example, and then moves the enemy twice. After each move, it runs the part that
+// has to be done again.
 fn boards_as_enemy_moves(first: Cell, second: Cell) -> (Board, Board) {
   var enemy = first
   var ground = Board.new(:square, 7, 3, cell => if cell == enemy { none } else { 1 })
   var terrain = ground, board = ground
 $(code_after '## Walls')
+  expect enemy == Cell { x: 5, y: 0 } and board.has(enemy) and board.cost(enemy) is none
+
+  enemy = first
+$(code_after '## Walls' | sed -n '/When the enemy moves/,$p')
   before = copy board
 
   enemy = second
