@@ -1,4 +1,6 @@
-// What a player relies on, said only with the calls that a game makes.
+// What a player relies on, said only with the calls that a game makes. The route's own claims could
+// share a mistake with its code, so these check them from outside. `stet prove` proves this file,
+// and nothing imports or runs it.
 import ./drawroute { Board, Cell, Cost, Route }
 
 pub proof fn a_route_takes_no_closed_crossing(route: Route, at: Int) {
