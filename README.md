@@ -117,8 +117,8 @@ A route keeps the board that it was given, so after an enemy moves, make a new r
   no cells are still reachable, and `pin()` returns false. Pointing beyond it reroutes. A route may
   leave a halting cell that it starts on, but halts if it comes back there after a pin.
 
-`stet run demo/obstacles.stet` has a wall `#`, a river `~` with a bridge, and an enemy `E` whose zone
-is in brackets. Each number is what the route would cost if that cell were pointed at next.
+`stet run demo/obstacles.stet` has a wall `#`, a river `~` with a bridge, and an enemy `E` whose
+zone is in brackets. Each number is what the route would cost if that cell were pointed at next.
 
 ```
 The pointer passes over the wall, and the route goes round (cost 4 of 12)

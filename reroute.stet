@@ -54,7 +54,9 @@ fn Route.last_branch_between(
   proved require whole_cost == @board.spec_cost_along(@cells) and @board.has(goal)
   proved require @is_branch_to(first, goal) and @none_reach(too_far, goal)
   proved require first.at < too_far <= @cells.size
-    and (too_far < @cells.size or first.at + 1 == too_far)
+
+  // The route's end may be halted, so it's never one of the positions between the two.
+  proved require too_far < @cells.size or first.at == @cells.size - 1
   claim @is_branch_to(result, goal) and @none_reach(result.at + 1, goal) and result.at < too_far
 
   // No position between the two is tried twice.
@@ -88,9 +90,6 @@ fn Route.way_from(self, at: Size, whole_cost: Cost, goal: Cell) -> List<Cell>? {
 
   claim if result is some(way) { @prefers_straight(at, way) }
   claim if result is none { @none_reach(at, goal) }
-
-  // An importer's proof needs this step, to see that what's dropped costs no more than the whole.
-  proof cost_along_splits(@board, @cells, at)
 
   // Only what's dropped is added up, since the part that's pinned may be far longer than a search.
   spent = whole_cost - @board.cost_along(@cells[at..])

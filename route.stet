@@ -109,8 +109,6 @@ fn Route.anchor(self) -> Size {
 fn Route.pinned_cost(self) -> Cost {
   claim result == @board.spec_cost_along(@cells[..@anchor() + 1])
 
-  // An importer's proof needs this step, to see that a beginning is within the budget too.
-  proof cost_along_splits(@board, @cells, @anchor())
   @board.cost_along(@cells[..@anchor() + 1])
 }
 
@@ -120,8 +118,6 @@ fn Route.allowance_after(self, at: Size, spent: Cost) -> Cost {
   proved require at < @cells.size and spent == @board.spec_cost_along(@cells[..at + 1])
   claim result == @budget - spent
 
-  // An importer's proof needs this step, to see that a beginning is within the budget too.
-  proof cost_along_splits(@board, @cells, at)
   @budget - spent
 }
 
