@@ -221,8 +221,9 @@ at all of them. If that's a million cells, `range()` takes about half a second.
   ends the process. A native build copes.
 
 ## What's proved, and what's tested
-The route's rules are proved: `stet prove` checks them for every board and every event. Its speed,
-and where cells are drawn on the screen, are only tested. The lists below give the details.
+Most of the rules above are proved, which means that `stet prove` shows them to hold for every
+input. The rest, such as speed and where cells are drawn on the screen, are only tested. The lists
+below say which is which.
 
 A route, or a beginning of one, *can reach* a cell if it can go on to it from its end, within the
 budget and through adjacent passable cells. It may not take a closed crossing, go on from a halting
